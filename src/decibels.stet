@@ -1,0 +1,69 @@
+// Converts between hundredths of a decibel and linear amplitudes or powers, in fixed point. There
+// are no floats, so a sum is exact whatever its order, and is the same on every machine.
+
+// The amplitude of a signal at the reference level.
+const unit = 1_000_000_000_000_000
+
+// An amplitude grows tenfold in 20 dB.
+const decade = 2_000
+
+// 80 dB, which is the rise of 10,000 copies of one signal.
+pub const max_rise = 8_000
+
+pub type Amplitude = Int where 0 <= it <= unit
+pub type Rise = Int where 0 <= it <= max_rise
+
+type Mantissa = Int where unit <= it < 10 * unit
+
+// Item n is unit * 10^(n / 2000).
+const mantissas: List<Mantissa> = make_mantissas()
+
+fn make_mantissas() -> List<Mantissa> {
+  // This works to three more places than it keeps, so that its rounding errors don't add up.
+  scale = i128(unit) * 1_000
+  step = 1_001_151_955_538_168_877  // scale * 10^(1 / 2000)
+  var made = List<Mantissa>(), value = scale
+  for _ in 0..decade {
+    made.push(Int((value + 500) / 1_000))
+    value = (value * step + scale / 2) / scale
+  }
+
+  made
+}
+
+// Returns the amplitude of a signal that's this many hundredths of a decibel below the reference.
+pub fn amplitude_below(drop: Int) -> Amplitude {
+  require drop >= 0
+
+  if drop > 15 * decade { return 0 }  // It's less than one part in `unit`.
+  decades = drop.ceil_div(decade)
+  mantissas[decades * decade - drop] / 10.pow(decades)
+}
+
+// Returns the least power that rounds to more than this rise, which is that of half a hundredth
+// more. A power is the square of an amplitude, so it grows tenfold in half as many decibels.
+fn power_beyond(rise: Int) -> i128 {
+  require 0 <= rise <= max_rise
+
+  doubled = 2 * rise + 1
+  i128(mantissas[doubled % decade]) * 10.pow(doubled / decade) * unit
+}
+
+// Returns the Rise that's nearest to how far a power is above the reference.
+pub fn rise_of(power: i128) -> Rise {
+  require power < power_beyond(max_rise)
+
+  var low = 0, high = max_rise
+  while low < high {
+    middle = (low + high) / 2
+    if power >= power_beyond(middle) { low = middle + 1 } else { high = middle }
+  }
+
+  low
+}
+
+// Writes hundredths as decibels, as in "-6.02".
+pub fn text(hundredths: Int) -> Text {
+  sign = if hundredths < 0 { "-" } else { "" }
+  "{sign}{hundredths.abs() / 100}.{(hundredths.abs() % 100).zero_pad(2)}"
+}
