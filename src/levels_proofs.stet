@@ -1,0 +1,78 @@
+// The steps behind the claims in levels.stet.
+part of levels
+
+// The prover can't look inside recursive code, so this stands for `bus_output`. It needs a value
+// even where that would panic, and `is_mixable` says that this isn't such a case.
+spec fn output_of(bus: Bus) -> Feed? {
+  inner = bus.buses.map(each => output_of(each))
+  if not mix_bus(bus.channels, inner, bus.trim) returns _ { return none }
+  mix_bus(bus.channels, inner, bus.trim)
+}
+
+spec fn inner_outputs(bus: Bus) -> [Feed?] { bus.buses.map(each => output_of(each)) }
+
+spec fn is_mixable(bus: Bus) -> Bool {
+  bus.buses.count(each => not is_mixable(each)) == 0
+    and mix_bus(bus.channels, inner_outputs(bus), bus.trim) returns _
+}
+
+proof fn same_output(a: Bus, b: Bus) {
+  require is_same_mix(a, b), is_mixable(a), is_mixable(b)
+  claim identical(output_of(a), output_of(b))
+
+  if is_permutation(a.buses, b.buses) {
+    permutation_map(a.buses, b.buses, each => output_of(each))
+  } else {
+    prove every at in 0..a.buses.size {
+      identical(output_of(a.buses[at]), output_of(b.buses[at]))
+    } by {
+      same_output(a.buses[at], b.buses[at])
+    }
+
+    prove identical(inner_outputs(a), inner_outputs(b))
+  }
+
+  same_bus(a.channels, b.channels, inner_outputs(a), inner_outputs(b), a.trim)
+}
+
+proof fn same_bus(a: [Channel], b: [Channel], inner_a: [Feed?], inner_b: [Feed?], trim: Int) {
+  require is_permutation(unmuted(a), unmuted(b)), is_permutation(inner_a, inner_b)
+  claim if mix_bus(a, inner_a, trim) returns first and mix_bus(b, inner_b, trim) returns second {
+    identical(first, second)
+  }
+
+  if channel_outputs(a) returns feeds_a and channel_outputs(b) returns feeds_b {
+    muted_are_skipped(a)
+    muted_are_skipped(b)
+    permutation_filter_map(unmuted(a), unmuted(b), channel_output)
+    permutation_filter_map(inner_a, inner_b, feed => feed)
+    mixing.order_is_ignored(
+      feeds_a + inner_a.filter_map(feed => feed),
+      feeds_b + inner_b.filter_map(feed => feed),
+      trim,
+    )
+  }
+}
+
+proof fn muted_are_skipped(channels: [Channel]) {
+  require every channel in channels { channel_output(channel) returns _ }
+  claim identical(channels.filter_map(channel_output), unmuted(channels).filter_map(channel_output))
+}
+
+proof fn permutation_filter_map<T: Exact, U: Exact>(a: [T], b: [T], f: fn(T) -> U?) {
+  require is_permutation(a, b)
+  claim is_permutation(a.filter_map(f), b.filter_map(f))
+
+  prove every value in a.filter_map(f) + b.filter_map(f) {
+    a.filter_map(f).count_of(value) == b.filter_map(f).count_of(value)
+  } by {
+    count_filter_map(a, f, value)
+    count_filter_map(b, f, value)
+    permutation_sum(a, b, item => if identical(f(item), some(value)) { 1 } else { 0 })
+  }
+}
+
+proof fn count_filter_map<T: Exact, U: Exact>(items: [T], f: fn(T) -> U?, value: U) {
+  claim items.filter_map(f).count_of(value)
+    == items.sum(item => if identical(f(item), some(value)) { 1 } else { 0 })
+}
