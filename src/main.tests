@@ -50,3 +50,33 @@ test "a missing peak, a misspelled field or a bad name is refused" {
     expect post_channel(`{"peak":0,"name":"` + "é".repeat(81) + `"}`).status() == 400
   })
 }
+
+fn post_master(master: Str) -> Reply { post(`{"name":"Gig","master":` + master + "}") }
+
+// Returns a bus whose field `kind` has this many copies of `input`.
+fn bus_with(kind: Str, count: Int, input: Str) -> Text {
+  inputs = List.filled(count, "{input}").join(",")
+  "\{\"name\":\"Bus\",\"{kind}\":[{inputs}]}"
+}
+
+fn stage_box(count: Int) -> Text { bus_with("channels", count, `{"name":"Mic","peak":0}`) }
+
+fn nested_bus(depth: Int) -> Text { `{"name":"Bus","buses":[`.repeat(depth) + "]}".repeat(depth) }
+
+fn expect_refused(reply: Reply, reason: Str) {
+  expect reply.status() == 400 and reply.contains(reason)
+}
+
+test "a show has at most 4,000 channels and 1,000 buses, which are at most 16 deep" {
+  with_server(() => {
+    expect post_master(bus_with("buses", 2, stage_box(2_000))).status() == 201
+    expect_refused(post_master(bus_with("buses", 2, stage_box(2_001))), "4,000 channels")
+
+    expect post_master(bus_with("buses", 999, nested_bus(1))).status() == 201
+    expect_refused(post_master(bus_with("buses", 500, nested_bus(2))), "1,000 buses")
+
+    expect post_master(nested_bus(16)).status() == 201
+    expect_refused(post_master(nested_bus(17)), "16 deep")
+    expect post_master(nested_bus(10_000)).status() == 400
+  })
+}

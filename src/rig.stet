@@ -22,5 +22,16 @@ pub data Channel {
 
 pub data Bus { name: Name, trim: Setting = 0, channels: List<Channel> = [], buses: List<Bus> = [] }
 
+// These count the bus itself and everything that feeds it.
+fn Bus.channel_count(self) -> Int { @channels.size + @buses.sum(inner => inner.channel_count()) }
+fn Bus.bus_count(self) -> Int { 1 + @buses.sum(inner => inner.bus_count()) }
+fn Bus.depth(self) -> Int { 1 + (@buses.map(inner => inner.depth()).max() else 0) }
+
+// The limits bound the work of a request. The one on channels also keeps every bus within
+// `decibels.max_rise` of its loudest input.
 pub data Show { name: Name, clip_point: Setting = 0, master: Bus }
+  where master.channel_count() <= 4_000, "must have at most 4,000 channels",
+    master.bus_count() <= 1_000, "must have at most 1,000 buses",
+    master.depth() <= 16, "must have buses at most 16 deep"
+
 pub Show is Json
