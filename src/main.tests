@@ -1,5 +1,8 @@
 // These tests run the real server on a simulated network, disk and clock.
-import server/scenarios { Reply, anonymous }
+import json
+import tasks
+import server/scenarios { Reply, anonymous, power_loss, set_disk_fault, start }
+import ./rig { Show }
 
 with scenarios
 
@@ -78,5 +81,94 @@ test "a show has at most 4,000 channels and 1,000 buses, which are at most 16 de
     expect post_master(nested_bus(16)).status() == 201
     expect_refused(post_master(nested_bus(17)), "16 deep")
     expect post_master(nested_bus(10_000)).status() == 400
+  })
+}
+
+const club = `{"name":"Club","clip_point":1800,"master":{"name":"Mix"}}`
+
+fn get(path: Str) -> Reply { anonymous().get(path) }
+
+// Saves a show, and returns its path.
+fn save(show: Str) -> Text { "/shows/{post(show).text_at("id")}" }
+
+fn holds(path: Str, show: Str) -> Bool {
+  json.decode<Show>(get(path).body) == json.decode<Show>(show)
+}
+
+test "a show can be fetched, replaced and deleted, and each outlasts a power failure" {
+  with_server(() => {
+    (kept, replaced, deleted) = (save(festival), save(club), save(club))
+    expect anonymous().put(replaced, get(kept).body).status() == 204
+    expect anonymous().delete(deleted).status() == 204
+
+    power_loss()
+    start([])
+    expect holds(kept, festival) and holds(replaced, festival)
+    expect get(deleted).status() == 404
+    expect anonymous().put(deleted, club).status() == 404
+    expect anonymous().delete(deleted).status() == 404
+  })
+}
+
+test "the deepest show is read back after a restart" {
+  with_server(() => {
+    path = "/shows/{post_master(nested_bus(16)).text_at("id")}"
+    before = get(path).body
+    power_loss()
+    start([])
+    expect get(path).status() == 200 and get(path).body == before
+  })
+}
+
+test "a replacement that's refused leaves the show as it was" {
+  with_server(() => {
+    path = save(festival)
+    expect anonymous().put(path, `{"name":"Club"}`).status() == 400
+    set_disk_fault(:full)
+    expect anonymous().put(path, club).status() == 507
+    set_disk_fault(:ok)
+    expect holds(path, festival)
+  })
+}
+
+test "shows are listed newest first, a hundred at a time" {
+  with_server(() => {
+    _ = save(festival)
+    for _ in 0..100 { _ = save(club) }
+    first = get("/shows")
+    expect first.int_at("shows.size") == 100 and first.text_at("shows.0.name") == "Club"
+    second = get("/shows?from={first.text_at("next")}")
+    expect second.int_at("shows.size") == 1 and second.text_at("shows.0.name") == "Main stage"
+    expect second.json_at("next") == "null"
+  })
+}
+
+fn post_with_key(key: Int) -> Reply {
+  anonymous().with_header("idempotency-key", "key-{key}").post("/shows", festival)
+}
+
+// This runs many times, each with a different crash, power loss or fault of the disk.
+test "whatever fails, an acknowledged show is kept and a retry doesn't save it twice" {
+  with_server(() => {
+    replies = simulate(() => tasks.map_index(2, key => post_with_key(key)))
+    for reply in replies {
+      if reply.end is :status(201) { expect holds("/shows/{reply.text_at("id")}", festival) }
+    }
+
+    for key in 0..2 { expect post_with_key(key).status() == 201 }
+    expect get("/shows").int_at("shows.size") == 2
+  })
+}
+
+test "a replacement that races a deletion never brings the show back" {
+  with_server(() => {
+    path = save(festival)
+    statuses = simulate(only: [], () => tasks.map_index(3, client => {
+      reply = if client == 0 { anonymous().put(path, club) } else { anonymous().delete(path) }
+      reply.status()
+    }))
+
+    expect statuses[1..].sorted() == [204, 404]
+    expect get(path).status() == 404
   })
 }
