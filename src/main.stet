@@ -8,11 +8,13 @@ import server/auth
 import server/config
 import server/http
 import server/saved_state
+import ./reports
 import ./shows
 import ./state { database }
 
 fn add_routes(edit router: http.Router<()>) {
   shows.add_routes(edit router)
+  reports.add_routes(edit router)
   router.health("/healthz", () => true)
 }
 

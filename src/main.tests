@@ -172,3 +172,23 @@ test "a replacement that races a deletion never brings the show back" {
     expect get(path).status() == 404
   })
 }
+
+// The kicks are both at -5 dB, which makes +1.02 dB. With the vocal that's 1.81 dB, before the
+// trim.
+test "the report has each bus's level and headroom, and follows a change to the show" {
+  with_server(() => {
+    path = save(festival)
+    report = get("{path}/headroom.json")
+    expect report.int_at("buses.size") == 3
+    expect report.json_at("buses.0")
+      == `{"name":"Master","above":[],"level":-119,"headroom":119,"status":"ok"}`
+    expect report.json_at("buses.1")
+      == `{"name":"Drums","above":["Master"],"level":102,"headroom":-102,"status":"clips"}`
+    expect report.json_at("buses.2")
+      == `{"name":"Talkback","above":["Master"],"level":null,"headroom":null,"status":"silent"}`
+
+    _ = anonymous().put(path, festival.replace(`"master"`, `"clip_point": 1800, "master"`))
+    expect get("{path}/headroom.json").int_at("buses.1.headroom") == 1_698
+    expect get("/shows/unknown/headroom.json").status() == 404
+  })
+}

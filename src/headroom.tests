@@ -1,0 +1,32 @@
+fn bus_at(peak: Setting) -> Bus {
+  Bus { name: "Bus", channels: [Channel { name: "Mic", peak }] }
+}
+
+test "a bus clips once it reaches the clip point" {
+  expect reading_of(bus_at(1_799), 1_800) == Reading { level: 1_799, headroom: 1, status: :ok }
+  expect reading_of(bus_at(1_800), 1_800) == Reading { level: 1_800, headroom: 0, status: :clips }
+  expect reading_of(bus_at(1_801), 1_800) == Reading { level: 1_801, headroom: -1, status: :clips }
+}
+
+test "a bus that's over by too little to show still clips" {
+  // These make +0.004 dB.
+  channels: List<Channel> = [
+    Channel { name: "Lead", peak: 0 },
+    Channel { name: "Hiss", peak: -3_000 },
+  ]
+  expect reading_of(Bus { name: "Bus", channels }, 0)
+    == Reading { level: 0, headroom: 0, status: :clips }
+}
+
+test "each bus has a row, in the order of the tree, even if it shares its name" {
+  first = Bus { name: "Band A", trim: -200, buses: [bus_at(100)] }
+  second = Bus { name: "Band B", buses: [Bus { name: "Bus" }] }
+  found = rows(Show { name: "Gig", master: Bus { name: "Master", buses: [first, second] } })
+  expect found.map(row => "{row.above.join("/")}: {row.name} {row.reading.status.name}") == [
+    ": Master ok",
+    "Master: Band A ok",
+    "Master/Band A: Bus clips",
+    "Master: Band B silent",
+    "Master/Band B: Bus silent",
+  ]
+}

@@ -1,0 +1,33 @@
+// The routes that report a show's headroom.
+import error
+import json { Json }
+import server/http { Anyone, Request }
+import server/verbs { Verbs }
+import ./headroom { Status }
+import ./rig { Show }
+import ./state { database }
+
+pub fn add_routes(edit router: http.Router<()>) {
+  router.read("GET /shows/:id/headroom.json", as_json)
+}
+
+data BusReport { name: Text, above: List<Text>, level: Int?, headroom: Int?, status: Status }
+BusReport is Json { writes_null = true }
+
+data Report is Json { name: Text, clip_point: Int, buses: List<BusReport> }
+
+fn report_of(show: Show) -> Report {
+  buses = headroom.rows(show).map(row => BusReport {
+    name: row.name,
+    above: row.above,
+    level: row.reading.level,
+    headroom: row.reading.headroom,
+    status: row.reading.status,
+  })
+
+  Report { name: show.name, clip_point: show.clip_point, buses }
+}
+
+fn as_json(_: Anyone, request: Request, id: Str) -> Report {
+  database.read(request, state => report_of(error.found(state.shows.get(id))))
+}
