@@ -2,7 +2,11 @@
 import ./levels
 import ./rig { Bus, Channel, Setting, Show }
 
-pub type Status = silent | ok | clips
+pub table Status | label: Str {
+  silent         | "Silent"
+  ok             | "OK"
+  clips          | "CLIPS"
+}
 
 // A silent bus has no level and no headroom. One that's over the clip point has negative headroom.
 pub data Reading { level: Int?, headroom: Int?, status: Status }

@@ -1,4 +1,5 @@
 // These tests run the real server on a simulated network, disk and clock.
+import csv
 import json
 import tasks
 import server/scenarios { Reply, anonymous, power_loss, set_disk_fault, start }
@@ -190,5 +191,34 @@ test "the report has each bus's level and headroom, and follows a change to the 
     _ = anonymous().put(path, festival.replace(`"master"`, `"clip_point": 1800, "master"`))
     expect get("{path}/headroom.json").int_at("buses.1.headroom") == 1_698
     expect get("/shows/unknown/headroom.json").status() == 404
+  })
+}
+
+fn sheet_rows(download: Reply) -> List<Text> {
+  csv.rows(download.body.trim_prefix("\u{feff}"), ',').map(cells => cells.join("|"))
+}
+
+test "the sheet has a row for each bus, in decibels" {
+  with_server(() => {
+    download = get("{save(festival)}/headroom.csv")
+    expect download.header("content-type") == "text/csv; charset=utf-8"
+    expect download.header("content-disposition").contains("Main stage headroom.csv")
+    expect sheet_rows(download) == [
+      "Bus|Feeds into|Trim (dB)|Level (dB)|Clip point (dB)|Headroom (dB)|Status",
+      "Master||-3.00|-1.19|0.00|1.19|OK",
+      "Drums|Master|0.00|1.02|0.00|-1.02|CLIPS",
+      "Talkback|Master|0.00||0.00||Silent",
+    ]
+
+    expect get("/shows/unknown/headroom.csv").status() == 404
+  })
+}
+
+test "a name can't run as a formula in the sheet, or add a header to the download" {
+  with_server(() => {
+    path = save(`{"name":"AC/DC \"live\"\r\nx-odd: é","master":{"name":"=1+1"}}`)
+    download = get("{path}/headroom.csv")
+    expect download.status() == 200 and not download.contains("\nx-odd")
+    expect sheet_rows(download)[1].starts_with("'=1+1|")
   })
 }

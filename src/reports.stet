@@ -1,14 +1,17 @@
 // The routes that report a show's headroom.
 import error
 import json { Json }
-import server/http { Anyone, Request }
+import server/http { Anyone, Request, Response }
+import server/sheets
 import server/verbs { Verbs }
 import ./headroom { Status }
 import ./rig { Show }
+import ./sheet
 import ./state { database }
 
 pub fn add_routes(edit router: http.Router<()>) {
   router.read("GET /shows/:id/headroom.json", as_json)
+  router.read("GET /shows/:id/headroom.csv", as_sheet)
 }
 
 data BusReport { name: Text, above: List<Text>, level: Int?, headroom: Int?, status: Status }
@@ -30,4 +33,11 @@ fn report_of(show: Show) -> Report {
 
 fn as_json(_: Anyone, request: Request, id: Str) -> Report {
   database.read(request, state => report_of(error.found(state.shows.get(id))))
+}
+
+fn as_sheet(_: Anyone, request: Request, id: Str) -> Response {
+  database.read(request, state => {
+    show = error.found(state.shows.get(id))
+    sheets.download("{show.name} headroom.csv", sheet.of_show(show))
+  })
 }
