@@ -141,6 +141,9 @@ test "shows are listed newest first, a hundred at a time" {
     second = get("/shows?from={first.text_at("next")}")
     expect second.int_at("shows.size") == 1 and second.text_at("shows.0.name") == "Main stage"
     expect second.json_at("next") == "null"
+
+    older = "/?from={first.text_at("next")}"
+    expect get("/").contains(older) and get(older).contains("Main stage")
   })
 }
 
@@ -220,5 +223,59 @@ test "a name can't run as a formula in the sheet, or add a header to the downloa
     download = get("{path}/headroom.csv")
     expect download.status() == 200 and not download.contains("\nx-odd")
     expect sheet_rows(download)[1].starts_with("'=1+1|")
+  })
+}
+
+// Returns the text of each cell in each row of the page's table.
+fn page_rows(page: Reply) -> List<Text> {
+  table_body = page.body.cut_text("<tbody>").1 else panic("the page has no table")
+  rows = table_body.replace("<span class='step'></span>", "..").split_text("</tr>").list()
+  rows[..rows.size - 1].map(row => {
+    row.replace("<td>", "|")
+      .split('<')
+      .map(part => (part.cut('>').1 else "").trim())
+      .join("")
+      .replace("\n", "")
+  })
+}
+
+test "the page shows the tree, and marks the buses that clip" {
+  with_server(() => {
+    path = save(festival)
+    expect get("/").contains("{path}/headroom")
+    page = get("{path}/headroom")
+    expect page.contains("1 bus will clip: Drums.") and page.contains("{path}/headroom.csv")
+    expect page.body.count(`class="bus clips"`) == 1
+    expect page_rows(page) == [
+      "Master||-3.00|-1.19|1.19|OK",
+      "..Vocal|-6.00|0.00|-6.00||",
+      "..Spare|0.00|0.00|–||Muted",
+      "..Drums||0.00|1.02|-1.02|CLIPS",
+      "....Kick in|-3.00|-2.00|-5.00||Group: kick",
+      "....Kick out|-5.00|0.00|-5.00||Group: kick",
+      "..Talkback||0.00|–|–|Silent",
+    ]
+
+    expect get("/shows/unknown/headroom").status() == 404
+  })
+}
+
+test "the page says so if nothing clips" {
+  with_server(() => {
+    expect get("/").contains("There are no shows")
+    expect get("{save(club)}/headroom").contains("Every bus is silent.")
+    roomy = save(festival.replace(`"master"`, `"clip_point": 1800, "master"`))
+    expect get("{roomy}/headroom").contains("No bus clips. The least headroom is 16.98 dB.")
+  })
+}
+
+test "names are escaped on the pages" {
+  with_server(() => {
+    path = save(
+      `{"name":"<i>","master":{"name":"<i>","channels":[{"name":"<i>","peak":0,"group":"<i>"}]}}`
+    )
+    for page in [get("/"), get("{path}/headroom")] {
+      expect page.body.contains("&lt;i&gt;") and not page.body.contains("<i>")
+    }
   })
 }

@@ -1,17 +1,33 @@
-// The routes that report a show's headroom.
+// The routes that report a show's headroom, and the front page that leads to them.
 import error
 import json { Json }
 import server/http { Anyone, Request, Response }
+import server/page
 import server/sheets
 import server/verbs { Verbs }
 import ./headroom { Status }
+import ./pages
 import ./rig { Show }
 import ./sheet
+import ./shows
 import ./state { database }
 
 pub fn add_routes(edit router: http.Router<()>) {
+  router.read("GET /", front_page)
+  router.read("GET /shows/:id/headroom", as_page)
   router.read("GET /shows/:id/headroom.json", as_json)
   router.read("GET /shows/:id/headroom.csv", as_sheet)
+}
+
+fn front_page(caller: Anyone, request: Request, cursor: shows.Cursor) -> Response {
+  page.html(200, pages.of_listing(shows.list(caller, request, cursor)))
+}
+
+fn as_page(_: Anyone, request: Request, id: Str) -> Response {
+  database.read(
+    request,
+    state => page.html(200, pages.of_show(id, error.found(state.shows.get(id)))),
+  )
 }
 
 data BusReport { name: Text, above: List<Text>, level: Int?, headroom: Int?, status: Status }

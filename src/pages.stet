@@ -1,0 +1,97 @@
+// The HTML of the list of shows, and of each show's bus tree.
+import markup
+import ./decibels
+import ./headroom { Row }
+import ./levels
+import ./rig { Channel, Show }
+import ./shows { Listing }
+
+const style: Html = embed "style.html"
+
+fn document(title: Str, body: Html) -> Html {
+  """
+    <!doctype html>
+    <html lang="en">
+    <meta charset="utf-8">
+    <meta name="viewport" content="width=device-width, initial-scale=1">
+    <title>{title}</title>
+    {style}
+    {body}
+    </html>
+    """
+}
+
+pub fn of_listing(listing: Listing) -> Html {
+  var items = List<Html>()
+  for show in listing.shows {
+    items.push("<li><a href='/shows/{show.id}/headroom'>{show.name}</a></li>")
+  }
+
+  note: Html = match listing.next {
+    some(next) => "<p><a href='/?from={next}'>Older shows</a></p>"
+    none if items.is_empty() => "<p>There are no shows here. Save one with POST /shows.</p>"
+    none => ""
+  }
+
+  document("Shows", "<h1>Shows</h1><ul>{items}</ul>{note}")
+}
+
+pub fn of_show(id: Str, show: Show) -> Html {
+  rows = headroom.rows(show)
+  var lines = List<Html>()
+  for row in rows {
+    lines.push(bus_line(row))
+    for channel in row.channels { lines.push(channel_line(channel, row.above.size + 1)) }
+  }
+
+  document(show.name, """
+    <a href="/">All shows</a>
+    <h1>{show.name}</h1>
+    {verdict(rows)}
+    <p>Levels are in dB, after each fader or trim. The clip point is {decibels.text(show.clip_point)} dB.
+    <a href="/shows/{id}/headroom.csv">Download the table</a></p>
+    <div class="scroll"><table>
+    <thead><tr><th>Bus or channel</th><th>Peak</th><th>Fader or trim</th><th>Level</th><th>Headroom</th><th>Status</th></tr></thead>
+    <tbody>{lines}</tbody>
+    </table></div>
+    """)
+}
+
+fn verdict(rows: [Row]) -> Html {
+  clipping = rows.filter_map(row => if row.reading.status is :clips { row.name } else { none })
+  if not clipping.is_empty() {
+    count = clipping.size.with_noun("bus", "buses")
+    return "<p class='verdict clips'>{count} will clip: {clipping.join(", ")}.</p>"
+  }
+
+  match rows.filter_map(row => row.reading.headroom).min() {
+    some(least) =>
+      "<p class='verdict'>No bus clips. The least headroom is {decibels.text(least)} dB.</p>"
+    none => "<p class='verdict silent'>Every bus is silent.</p>"
+  }
+}
+
+fn bus_line(row: Row) -> Html {
+  reading = row.reading
+  """
+    <tr class="bus {reading.status.name}"><th scope="row">{indent(row.above.size)}{row.name}</th>
+    <td></td><td>{decibels.text(row.trim)}</td><td>{number(reading.level)}</td><td>{number(reading.headroom)}</td><td>{reading.status.label}</td></tr>
+    """
+}
+
+fn channel_line(channel: Channel, depth: Int) -> Html {
+  var notes = List<Text>()
+  if channel.muted { notes.push("Muted") }
+  if channel.group is some(group) { notes.push("Group: {group}") }
+  """
+    <tr class="channel"><th scope="row">{indent(depth)}{channel.name}</th>
+    <td>{decibels.text(channel.peak)}</td><td>{decibels.text(channel.fader)}</td><td>{number(levels.of_channel(channel))}</td><td></td><td>{notes.join(". ")}</td></tr>
+    """
+}
+
+fn indent(depth: Int) -> List<Html> {
+  step: Html = "<span class='step'></span>"
+  List.filled(depth, step)
+}
+
+fn number(hundredths: Int?) -> Text { decibels.text(hundredths else return "–") }
