@@ -1,11 +1,12 @@
 // These tests run the real server on a simulated network, disk and clock.
 import csv
+import fake_net
 import json
+import system { FakeDisk, FakeEnv }
 import tasks
+import server/fakes { FakeSignal }
 import server/scenarios { Reply, anonymous, power_loss, set_disk_fault, start }
 import ./rig { Show }
-
-with scenarios
 
 fn with_server(scenario: fn()) { scenarios.run(main, scenario) }
 
@@ -27,7 +28,7 @@ fn post_channel(channel: Str) -> Reply {
   post(`{"name":"Gig","master":{"name":"Mix","channels":[` + channel + "]}}")
 }
 
-test "each saved show gets an id of its own" {
+test "each saved show gets an id of its own" with scenarios {
   with_server(() => {
     (first, second) = (post(festival), post(festival))
     expect first.status() == 201 and second.status() == 201
@@ -35,7 +36,7 @@ test "each saved show gets an id of its own" {
   })
 }
 
-test "a level is a whole number of hundredths, within 200 dB of zero" {
+test "a level is a whole number of hundredths, within 200 dB of zero" with scenarios {
   with_server(() => {
     expect post_channel(`{"name":"Kick","peak":20000,"fader":-20000}`).status() == 201
     for peak in ["20001", "-20001", "-6.02", `"-602"`, "null"] {
@@ -45,7 +46,7 @@ test "a level is a whole number of hundredths, within 200 dB of zero" {
   })
 }
 
-test "a missing peak, a misspelled field or a bad name is refused" {
+test "a missing peak, a misspelled field or a bad name is refused" with scenarios {
   with_server(() => {
     expect post_channel(`{"name":"Kick"}`).status() == 400
     expect post_channel(`{"name":"Kick","peak":0,"grop":"kick"}`).status() == 400
@@ -71,7 +72,7 @@ fn expect_refused(reply: Reply, reason: Str) {
   expect reply.status() == 400 and reply.contains(reason)
 }
 
-test "a show has at most 4,000 channels and 1,000 buses, which are at most 16 deep" {
+test "a show has at most 4,000 channels and 1,000 buses, which are at most 16 deep" with scenarios {
   with_server(() => {
     expect post_master(bus_with("buses", 2, stage_box(2_000))).status() == 201
     expect_refused(post_master(bus_with("buses", 2, stage_box(2_001))), "4,000 channels")
@@ -96,7 +97,8 @@ fn holds(path: Str, show: Str) -> Bool {
   json.decode<Show>(get(path).body) == json.decode<Show>(show)
 }
 
-test "a show can be fetched, replaced and deleted, and each outlasts a power failure" {
+test "a show can be fetched, replaced and deleted, and each outlasts a power failure"
+    with scenarios {
   with_server(() => {
     (kept, replaced, deleted) = (save(festival), save(club), save(club))
     expect anonymous().put(replaced, get(kept).body).status() == 204
@@ -111,7 +113,7 @@ test "a show can be fetched, replaced and deleted, and each outlasts a power fai
   })
 }
 
-test "the deepest show is read back after a restart" {
+test "the deepest show is read back after a restart" with scenarios {
   with_server(() => {
     path = "/shows/{post_master(nested_bus(16)).text_at("id")}"
     before = get(path).body
@@ -121,7 +123,7 @@ test "the deepest show is read back after a restart" {
   })
 }
 
-test "a replacement that's refused leaves the show as it was" {
+test "a replacement that's refused leaves the show as it was" with scenarios {
   with_server(() => {
     path = save(festival)
     expect anonymous().put(path, `{"name":"Club"}`).status() == 400
@@ -132,7 +134,7 @@ test "a replacement that's refused leaves the show as it was" {
   })
 }
 
-test "shows are listed newest first, a hundred at a time" {
+test "shows are listed newest first, a hundred at a time" with scenarios {
   with_server(() => {
     _ = save(festival)
     for _ in 0..100 { _ = save(club) }
@@ -152,7 +154,8 @@ fn post_with_key(key: Int) -> Reply {
 }
 
 // This runs many times, each with a different crash, power loss or fault of the disk.
-test "whatever fails, an acknowledged show is kept and a retry doesn't save it twice" {
+test "whatever fails, an acknowledged show is kept and a retry doesn't save it twice"
+    with scenarios {
   with_server(() => {
     replies = simulate(() => tasks.map_index(2, key => post_with_key(key)))
     for reply in replies {
@@ -164,7 +167,7 @@ test "whatever fails, an acknowledged show is kept and a retry doesn't save it t
   })
 }
 
-test "a replacement that races a deletion never brings the show back" {
+test "a replacement that races a deletion never brings the show back" with scenarios {
   with_server(() => {
     path = save(festival)
     statuses = simulate(only: [], () => tasks.map_index(3, client => {
@@ -179,7 +182,8 @@ test "a replacement that races a deletion never brings the show back" {
 
 // The kicks are both at -5 dB, which makes +1.02 dB. With the vocal that's 1.81 dB, before the
 // trim.
-test "the report has each bus's level and headroom, and follows a change to the show" {
+test "the report has each bus's level and headroom, and follows a change to the show"
+    with scenarios {
   with_server(() => {
     path = save(festival)
     report = get("{path}/headroom.json")
@@ -201,7 +205,7 @@ fn sheet_rows(download: Reply) -> List<Text> {
   csv.rows(download.body.trim_prefix("\u{feff}"), ',').map(cells => cells.join("|"))
 }
 
-test "the sheet has a row for each bus, in decibels" {
+test "the sheet has a row for each bus, in decibels" with scenarios {
   with_server(() => {
     download = get("{save(festival)}/headroom.csv")
     expect download.header("content-type") == "text/csv; charset=utf-8"
@@ -217,7 +221,7 @@ test "the sheet has a row for each bus, in decibels" {
   })
 }
 
-test "a name can't run as a formula in the sheet, or add a header to the download" {
+test "a name can't run as a formula in the sheet, or add a header to the download" with scenarios {
   with_server(() => {
     path = save(`{"name":"AC/DC \"live\"\r\nx-odd: é","master":{"name":"=1+1"}}`)
     download = get("{path}/headroom.csv")
@@ -239,7 +243,7 @@ fn page_rows(page: Reply) -> List<Text> {
   })
 }
 
-test "the page shows the tree, and marks the buses that clip" {
+test "the page shows the tree, and marks the buses that clip" with scenarios {
   with_server(() => {
     path = save(festival)
     expect get("/").contains("{path}/headroom")
@@ -260,7 +264,7 @@ test "the page shows the tree, and marks the buses that clip" {
   })
 }
 
-test "the page says so if nothing clips" {
+test "the page says so if nothing clips" with scenarios {
   with_server(() => {
     expect get("/").contains("There are no shows")
     expect get("{save(club)}/headroom").contains("Every bus is silent.")
@@ -269,7 +273,7 @@ test "the page says so if nothing clips" {
   })
 }
 
-test "names are escaped on the pages" {
+test "names are escaped on the pages" with scenarios {
   with_server(() => {
     path = save(
       `{"name":"<i>","master":{"name":"<i>","channels":[{"name":"<i>","peak":0,"group":"<i>"}]}}`
@@ -278,4 +282,32 @@ test "names are escaped on the pages" {
       expect page.body.contains("&lt;i&gt;") and not page.body.contains("<i>")
     }
   })
+}
+
+// Runs the server until it's sent SIGTERM, `stop_at` after the test began. Returns its answer to
+// this one request.
+fn run_for_one_request(stop_at: Duration, method: Str, path: Str, body: Str) -> Text {
+  fakes.reset_process()
+  request = "{method} {path} HTTP/1.1\r\nhost: localhost\r\nconnection: close\r\n"
+    + "content-type: application/json\r\ncontent-length: {body.size}\r\n\r\n{body}"
+  with Signal = FakeSignal { at_ms: stop_at.ms() } {
+    (_, (answer, _)) = tasks.all(
+      () => main(),
+      () => {
+        _ = tasks.sleep(1s)
+        fakes.send_request(8080, request, false, 0)
+      },
+    )
+
+    answer
+  }
+}
+
+test "a show is still on the disk after the server is stopped"
+    with Fs, Disk, FileInfo, FileControl = FakeDisk.new(), Env = FakeEnv.new(), fake_net {
+  saved = run_for_one_request(10s, "POST", "/shows", festival)
+  expect saved.starts_with("HTTP/1.1 201")
+  id = json.parse(saved.cut_text("\r\n\r\n").1 else "").at("id").text()
+  expect run_for_one_request(60s, "GET", "/shows/{id}/headroom", "")
+    .contains("1 bus will clip: Drums.")
 }
