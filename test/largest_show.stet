@@ -1,0 +1,60 @@
+// Runs the largest show through the built server, with real sockets and files.
+import exec
+import json { Json }
+import settings
+import web
+import /src/rig { Bus, Channel, Name, Show }
+
+data Saved is Json { id: Text }
+data BusReport is Json { level: Int? }
+data Report is Json { buses: List<BusReport> }
+
+fn long_name(number: Int) -> Name { "{number}".pad_start(80, 'x') }
+
+// It has 4,000 copies of one signal, which go through 16 of its 1,000 buses. Every name is as long
+// as it can be, and every gain as high.
+fn largest_show() -> Show {
+  channels = List.filled_by(4_000, at => {
+    Channel { name: long_name(at), peak: 20_000, fader: 20_000, group: long_name(0) }
+  })
+
+  var buses = List.filled_by(985, at => Bus { name: long_name(at), trim: 20_000 })
+  buses[0].channels = channels
+  for at in 0..15 { buses = [Bus { name: long_name(at), trim: 20_000, buses }] }
+  Show { name: long_name(0), master: buses[0] }
+}
+
+fn start_server() -> exec.Child {
+  program = settings.program("PROGRAM") else panic("PROGRAM isn't set")
+  options = exec.Start { output: :pipe, error: :inherit, overrides: exec.any_environment() }
+  :started(server) = exec.start(program, options) else panic("the server didn't start")
+  if Exec.stream(server, :output)?.next() is none { panic("the server never became ready") }
+  server
+}
+
+fn check(holds: Bool, what: Str) {
+  if not holds { panic("wrong: {what}") }
+}
+
+fn main() {
+  api = web.Client { site: web.site(settings.url("URL") else panic("URL isn't set")) }
+  show = largest_show()
+  first_run = start_server()
+  id = api.post_json<Saved>("/shows", json.encode_deep(show)).id
+  _ = exec.stop(first_run, :kill, 0s)
+
+  second_run = start_server()
+  check(api.get_json<Show>("/shows/{id}") == show, "the show that was read back")
+
+  // That's 200 dB for the peak, the fader and each of 16 trims, and 72.04 dB for the copies.
+  buses = api.get_json<Report>("/shows/{id}/headroom.json").buses
+  check(buses.size == 1_000 and buses[0].level == 367_204, "the report")
+
+  page = api.get("/shows/{id}/headroom").body
+  check(page.contains("16 buses will clip") and page.contains("-3672.04"), "the page")
+
+  sheet = api.get("/shows/{id}/headroom.csv").body
+  check(sheet.split('\n').count() == 1_002 and sheet.contains("-3672.04"), "the sheet")
+
+  check(exec.stop(second_run, :term, 10s) is :exited(0), "how the server stopped")
+}
