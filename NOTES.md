@@ -14,3 +14,15 @@
 4. Reordering a bus's inputs never changes its level.
 5. A bus that will clip is never shown as safe, on the page or on the sheet.
 6. A show that I was told is saved is still there after a crash, just as I saved it.
+
+## Other rules
+- A bus's level is rounded once, to the nearest hundredth, from the channels below it. So adding up the rounded levels of its inputs by hand can give an answer that's 0.01 dB off.
+- A bus that clips passes its whole level on, as if it hadn't been cut off.
+- A bus that no unmuted channel reaches is silent. It has no level or headroom: null in JSON, a dash on the page and an empty cell in the sheet.
+- Only buses are marked as clipping. A channel over the clip point isn't.
+- A group's name is matched whatever its case, or the spaces around it, throughout the show.
+- Buses and channels may share names. The sheet tells buses apart by what they feed into, nearest first.
+- A peak, a fader, a trim or a clip point is from -200.00 to 200.00 dB. A name isn't blank, and has at most 80 characters.
+- A show has at most 4,000 channels and 1,000 buses, which are at most 16 deep, counting the master. A show that breaks one of these limits, or has an unknown field, gets 400. One over 2 MB gets 413.
+- The server keeps at most 10,000 shows. Saving another gets 409.
+- PUT replaces the whole show. If two people edit one, the later save wins.
