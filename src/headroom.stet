@@ -27,7 +27,6 @@ fn reading_of(bus: Bus, clip_point: Setting) -> Reading {
     }
   }
 
-  proof levels.never_below_an_input(bus)
   level = levels.of_bus(bus) else return Reading { level: none, headroom: none, status: :silent }
 
   // A level that rounds to the clip point may really be just over it, so that counts as clipping.

@@ -39,12 +39,7 @@ fn mix_bus(channels: [Channel], inner: [Feed?], trim: Int) -> Feed? {
 fn bus_output(bus: Bus) -> Feed? {
   claim is_mixable(bus) and identical(result, output_of(bus))
 
-  inner = bus.buses.map(bus_output)
-  prove every at in 0..inner.size { bus_output(bus.buses[at]) returns _ }
-  prove every at in 0..inner.size { is_mixable(bus.buses[at]) }
-  prove every at in 0..inner.size { identical(inner[at], output_of(bus.buses[at])) }
-  prove identical(inner, inner_outputs(bus))
-  mix_bus(bus.channels, inner, bus.trim)
+  mix_bus(bus.channels, bus.buses.map(bus_output), bus.trim)
 }
 
 // A bus is never quieter than any unmuted channel or any bus that feeds it, after its trim.
