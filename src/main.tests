@@ -273,6 +273,36 @@ test "the page says so if nothing clips" with scenarios {
   })
 }
 
+// Its clip point is 18 dB. Kit clips three below the master, and Toms would if that were 0 dB.
+const arena = """
+  \{"name": "Arena", "clip_point": 1800, "master": \{
+    "name": "Master", "trim": -1000,
+    "buses": [
+      \{"name": "Band", "buses": [
+        \{"name": "Drums", "trim": -600, "buses": [
+          \{"name": "Kit", "channels": [\{"name": "Kick", "peak": 2000}]},
+          \{"name": "Toms", "channels": [\{"name": "Rack", "peak": 1000}]}]}]},
+      \{"name": "Choir", "channels": [\{"name": "Altos", "peak": 1800}]}]}}
+  """
+
+test "every bus is judged against the show's clip point, and each that clips is named"
+    with scenarios {
+  with_server(() => {
+    path = save(arena)
+    page = get("{path}/headroom")
+    expect page.contains("2 buses will clip: Kit, Choir.")
+    expect page.contains("The clip point is 18.00 dB.")
+    expect sheet_rows(get("{path}/headroom.csv"))[1..] == [
+      "Master||-10.00|9.58|18.00|8.42|OK",
+      "Band|Master|0.00|14.41|18.00|3.59|OK",
+      "Drums|Band > Master|-6.00|14.41|18.00|3.59|OK",
+      "Kit|Drums > Band > Master|0.00|20.00|18.00|-2.00|CLIPS",
+      "Toms|Drums > Band > Master|0.00|10.00|18.00|8.00|OK",
+      "Choir|Master|0.00|18.00|18.00|0.00|CLIPS",
+    ]
+  })
+}
+
 test "names are escaped on the pages" with scenarios {
   with_server(() => {
     path = save(
