@@ -1,4 +1,5 @@
 import random
+import ./model
 import ./rig { Name, Setting }
 
 fn channel(peak: Setting, group: Name? = none) -> Channel { Channel { name: "Mic", peak, group } }
@@ -37,57 +38,8 @@ test "rounding doesn't build up through the tree" {
   expect of_bus(tree) == 6
 }
 
-// The model is written from SPEC.md, with floats. This lists the group and the amplitude of each
-// unmuted channel, as it leaves the bus.
-fn model_amplitudes(tree: Bus) -> List<(Text?, F64)> {
-  var found = tree.buses.flat_map(inner => model_amplitudes(inner))
-  for each in tree.channels {
-    if not each.muted { found.push((each.group, model_gain(each.peak + each.fader))) }
-  }
-
-  found.map(((group, amplitude)) => (group, amplitude * model_gain(tree.trim)))
-}
-
-fn model_gain(hundredths: Int) -> F64 { F64(10).pow(F64(hundredths) / 100.0 / 20.0) }
-
-fn model_level(tree: Bus) -> F64? {
-  amplitudes = model_amplitudes(tree)
-  if amplitudes.is_empty() { return none }
-  var power = 0.0, groups = Map<Text, F64>()
-  for (group, amplitude) in amplitudes {
-    match group {
-      some(name) => groups.get_or_insert(name, 0.0) += amplitude
-      none => power += amplitude * amplitude
-    }
-  }
-
-  for _, amplitude in groups { power += amplitude * amplitude }
-  10.0 * power.log10() * 100.0
-}
-
-fn random_setting(edit rng: random.Rng, spread: Int) -> Setting {
-  rng.below(2 * spread + 1) - spread
-}
-
-// There are few groups, so that they often span buses.
-fn random_bus(edit rng: random.Rng, depth: Int, spread: Int) -> Bus {
-  var made = bus([], trim: random_setting(edit rng, spread))
-  for _ in 0..rng.below(6) {
-    made.channels.push(Channel {
-      name: "Mic",
-      peak: random_setting(edit rng, spread),
-      fader: random_setting(edit rng, spread),
-      group: if rng.below(2) == 0 { "group {rng.below(3)}" } else { none },
-      muted: rng.below(5) == 0,
-    })
-  }
-
-  for _ in 0..rng.below(depth + 1) { made.buses.push(random_bus(edit rng, depth - 1, spread)) }
-  made
-}
-
 fn expect_as_modeled(tree: Bus) {
-  match model_level(tree) {
+  match model.level(tree) {
     some(exact) => expect (F64(try of_bus(tree)) - exact).abs() <= 0.500_001
     none => expect of_bus(tree) is none
   }
@@ -97,5 +49,5 @@ fn expect_as_modeled(tree: Bus) {
 
 test "every bus is the model's level, to the nearest hundredth" (seed: u64) {
   var rng = random.new(seed)
-  for spread in [0, 3, 600, 20_000] { expect_as_modeled(random_bus(edit rng, 3, spread)) }
+  for spread in [0, 3, 600, 20_000] { expect_as_modeled(model.random_bus(edit rng, 3, spread)) }
 }

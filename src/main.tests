@@ -2,10 +2,12 @@
 import csv
 import fake_net
 import json
+import random
 import system { FakeDisk, FakeEnv }
 import tasks
 import server/fakes { FakeSignal }
 import server/scenarios { Reply, anonymous, power_loss, set_disk_fault, start }
+import ./model
 import ./rig { Show }
 
 fn with_server(scenario: fn()) { scenarios.run(main, scenario) }
@@ -300,6 +302,90 @@ test "every bus is judged against the show's clip point, and each that clips is 
       "Toms|Drums > Band > Master|0.00|10.00|18.00|8.00|OK",
       "Choir|Master|0.00|18.00|18.00|0.00|CLIPS",
     ]
+  })
+}
+
+fn in_decibels(hundredths: Int?, if_silent: Str = "") -> Text {
+  (F64(hundredths else return if_silent) / 100.0).to_fixed(2)
+}
+
+fn label_of(line: model.Line) -> Str {
+  if line.level is none { "Silent" } else if line.clips { "CLIPS" } else { "OK" }
+}
+
+fn expect_json_as_modeled(report: Reply, show: Show, lines: [model.Line]) {
+  expect report.int_at("clip_point") == show.clip_point
+  expect json.parse(report.body).at("buses").items().map(bus => "{bus.json()}")
+    == lines.map(line => {
+      json.object()
+        .put("name", line.bus.name)
+        .put("above", line.feeds_into.reversed())
+        .put("level", line.level)
+        .put("headroom", line.headroom)
+        .put("status", label_of(line).lower_ascii())
+        .finish()
+    })
+}
+
+fn expect_sheet_as_modeled(download: Reply, show: Show, lines: [model.Line]) {
+  expect sheet_rows(download)[1..] == lines.map(line => {
+    "{line.bus.name}|{line.feeds_into.join(" > ")}|{in_decibels(line.bus.trim)}|"
+      + "{in_decibels(line.level)}|{in_decibels(show.clip_point)}|{in_decibels(line.headroom)}|"
+      + label_of(line)
+  })
+}
+
+fn modeled_page_rows(line: model.Line) -> List<Text> {
+  indent = "..".repeat(line.feeds_into.size)
+  bus_row = "{indent}{line.bus.name}||{in_decibels(line.bus.trim)}|{in_decibels(line.level, "–")}|"
+    + "{in_decibels(line.headroom, "–")}|{label_of(line)}"
+  [bus_row] + line.bus.channels.map(channel => {
+    level = if channel.muted { "–" } else { in_decibels(channel.peak + channel.fader) }
+    note = match channel.group {
+      some(group) => if channel.muted { "Muted. Group: {group}" } else { "Group: {group}" }
+      none => if channel.muted { "Muted" } else { "" }
+    }
+
+    "{indent}..{channel.name}|{in_decibels(channel.peak)}|{in_decibels(channel.fader)}|{level}||{note}"
+  })
+}
+
+fn modeled_verdict(lines: [model.Line]) -> Text {
+  least = lines.filter_map(line => line.headroom).min()
+    else return "<p class='verdict silent'>Every bus is silent.</p>"
+  if least > 0 {
+    return "<p class='verdict'>No bus clips. The least headroom is {in_decibels(least)} dB.</p>"
+  }
+
+  names = lines.filter(line => line.clips).map(line => "{line.bus.name}")
+  count = if names.size == 1 { "1 bus" } else { "{names.size} buses" }
+  "<p class='verdict clips'>{count} will clip: {names.join(", ")}.</p>"
+}
+
+fn expect_page_as_modeled(page: Reply, show: Show, lines: [model.Line]) {
+  expect page.body.count("class='verdict") == 1 and page.body.contains(modeled_verdict(lines))
+  expect page.contains("The clip point is {in_decibels(show.clip_point)} dB.")
+  expect page_rows(page) == lines.flat_map(line => modeled_page_rows(line))
+
+  // A row's class gives it its color.
+  classes = page.body.split_text(`<tr class="bus `).map(row => "{row.cut('"').0}")
+  expect classes[1..] == lines.map(line => label_of(line).lower_ascii())
+}
+
+test "the page, the sheet and the JSON say what the model does of every bus" (seed: u64)
+    with scenarios {
+  with_server(() => {
+    var rng = random.new(seed)
+    path = save(club)
+    for spread in [0, 3, 600, 20_000] {
+      show = model.random_show(edit rng, spread)
+      expect anonymous().put(path, json.encode_deep(show)).status() == 204
+
+      lines = model.lines(show)
+      expect_page_as_modeled(get("{path}/headroom"), show, lines)
+      expect_sheet_as_modeled(get("{path}/headroom.csv"), show, lines)
+      expect_json_as_modeled(get("{path}/headroom.json"), show, lines)
+    }
   })
 }
 

@@ -1,0 +1,88 @@
+// A slow model that's written from SPEC.md with floats, and random rigs to try it on. It shares no
+// code with the program.
+import random
+import ./rig { Bus, Channel, Name, Setting, Show }
+
+// Lists the group and the amplitude of each unmuted channel, as it leaves the bus.
+fn amplitudes(tree: Bus) -> List<(Text?, F64)> {
+  var found = tree.buses.flat_map(inner => amplitudes(inner))
+  for each in tree.channels {
+    if not each.muted { found.push((each.group, gain(each.peak + each.fader))) }
+  }
+
+  found.map(((group, amplitude)) => (group, amplitude * gain(tree.trim)))
+}
+
+fn gain(hundredths: Int) -> F64 { F64(10).pow(F64(hundredths) / 100.0 / 20.0) }
+
+// Returns the bus's level in hundredths of a decibel, before any rounding.
+pub fn level(tree: Bus) -> F64? {
+  signals = amplitudes(tree)
+  if signals.is_empty() { return none }
+  var power = 0.0, groups = Map<Text, F64>()
+  for (group, amplitude) in signals {
+    match group {
+      some(name) => groups.get_or_insert(name, 0.0) += amplitude
+      none => power += amplitude * amplitude
+    }
+  }
+
+  for _, amplitude in groups { power += amplitude * amplitude }
+  10.0 * power.log10() * 100.0
+}
+
+// What every report should say of one bus. `feeds_into` has the nearest bus first.
+pub data Line { bus: Bus, feeds_into: List<Text>, level: Int?, headroom: Int?, clips: Bool }
+
+pub fn lines(show: Show) -> List<Line> {
+  var found = List<Line>()
+  var waiting: List<(Bus, List<Text>)> = [(show.master, [])]
+  while waiting.pop() is some((bus, feeds_into)) {
+    rounded = level(bus).map(exact => exact.round().to_int() else panic("a level is finite"))
+    headroom = rounded.map(hundredths => show.clip_point - hundredths)
+    clips = rounded is some(hundredths) and hundredths >= show.clip_point
+    found.push(Line { bus, feeds_into, level: rounded, headroom, clips })
+    for inner in bus.buses.reversed() { waiting.push((inner, ["{bus.name}"] + feeds_into)) }
+  }
+
+  found
+}
+
+fn random_setting(edit rng: random.Rng, spread: Int) -> Setting {
+  rng.below(2 * spread + 1) - spread
+}
+
+// There are few names, so that some are shared.
+fn random_name(edit rng: random.Rng, kind: Str) -> Name { "{kind} {rng.below(20)}" }
+
+// There are few groups, so that they often span buses.
+pub fn random_bus(edit rng: random.Rng, depth: Int, spread: Int) -> Bus {
+  var made = Bus { name: random_name(edit rng, "Bus"), trim: random_setting(edit rng, spread) }
+  for _ in 0..rng.below(6) {
+    made.channels.push(Channel {
+      name: random_name(edit rng, "Mic"),
+      peak: random_setting(edit rng, spread),
+      fader: random_setting(edit rng, spread),
+      group: if rng.below(2) == 0 { "group {rng.below(3)}" } else { none },
+      muted: rng.below(5) == 0,
+    })
+  }
+
+  for _ in 0..rng.below(depth + 1) { made.buses.push(random_bus(edit rng, depth - 1, spread)) }
+  made
+}
+
+// The show is up to 16 deep. Its clip point is often within a hundredth of some bus's level.
+pub fn random_show(edit rng: random.Rng, spread: Int) -> Show {
+  var master = random_bus(edit rng, 3, spread)
+  for _ in 0..rng.below(13) {
+    var outer = random_bus(edit rng, 1, spread)
+    outer.buses.insert(rng.below(outer.buses.size + 1), master)
+    master = outer
+  }
+
+  levels = lines(Show { name: "Gig", master }).filter_map(line => line.level)
+  near_a_bus = rng.choice(levels).map(found => found + rng.below(3) - 1) else 0
+  clip_point = if rng.below(4) == 0 { 20_000 } else { near_a_bus.clamp(-20_000, 20_000) }
+  Show { name: "Gig", clip_point, master }
+}
