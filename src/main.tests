@@ -23,6 +23,18 @@ const festival = """
       \{"name": "Talkback"}]}}
   """
 
+// Its clip point is 18 dB. Kit clips three below the master, and Toms would if that were 0 dB.
+const arena = """
+  \{"name": "Arena", "clip_point": 1800, "master": \{
+    "name": "Master", "trim": -1000,
+    "buses": [
+      \{"name": "Band", "buses": [
+        \{"name": "Drums", "trim": -600, "buses": [
+          \{"name": "Kit", "channels": [\{"name": "Kick", "peak": 2000}]},
+          \{"name": "Toms", "channels": [\{"name": "Rack", "peak": 1000}]}]}]},
+      \{"name": "Choir", "channels": [\{"name": "Altos", "peak": 1800}]}]}}
+  """
+
 fn post(show: Str) -> Reply { anonymous().post("/shows", show) }
 
 // Posts a show whose master has just this channel.
@@ -169,6 +181,64 @@ test "whatever fails, an acknowledged show is kept and a retry doesn't save it t
   })
 }
 
+// Saves one more show and cuts the power, which loses whatever a failed sync left behind.
+fn save_and_lose_power() {
+  latest = save(club)
+  power_loss()
+  start([])
+  expect holds(latest, club)
+}
+
+test "whatever fails, a replacement is whole or not made, and is kept if it was acknowledged"
+    with scenarios {
+  with_server(() => {
+    (path, other) = (save(festival), save(festival))
+    reply = simulate(() => anonymous().put(path, arena))
+    is_replaced = holds(path, arena)
+    expect is_replaced or holds(path, festival)
+    if reply.end is :status(204) { expect is_replaced }
+
+    save_and_lose_power()
+    expect holds(path, if is_replaced { arena } else { festival }) and holds(other, festival)
+    expect get("/shows").int_at("shows.size") == 3
+
+    expect anonymous().put(path, arena).status() == 204
+    expect get("{path}/headroom").contains("2 buses will clip: Kit, Choir.")
+  })
+}
+
+test "whatever fails, a deletion is whole or not made, and is kept if it was acknowledged"
+    with scenarios {
+  with_server(() => {
+    (path, other) = (save(festival), save(arena))
+    reply = simulate(() => anonymous().delete(path))
+    is_deleted = get(path).status() == 404
+    if reply.end is :status(204) { expect is_deleted }
+
+    save_and_lose_power()
+    expect if is_deleted { get(path).status() == 404 } else { holds(path, festival) }
+    expect holds(other, arena)
+    expect get("/shows").int_at("shows.size") == if is_deleted { 2 } else { 3 }
+
+    expect anonymous().delete(path).status() == if is_deleted { 404 } else { 204 }
+  })
+}
+
+test "a report that races two replacements is of one whole show" with scenarios {
+  with_server(() => {
+    versions = [club, festival, arena]
+    sheets = versions.map(show => get("{save(show)}/headroom.csv").body)
+    path = save(club)
+    replies = simulate(only: [], () => tasks.map_index(3, client => {
+      if client == 0 { get("{path}/headroom.csv") } else { anonymous().put(path, versions[client]) }
+    }))
+
+    expect replies.map(reply => reply.status()) == [200, 204, 204]
+    expect sheets.has(replies[0].body)
+    expect sheets[1..].has(get("{path}/headroom.csv").body)
+  })
+}
+
 test "a replacement that races a deletion never brings the show back" with scenarios {
   with_server(() => {
     path = save(festival)
@@ -274,18 +344,6 @@ test "the page says so if nothing clips" with scenarios {
     expect get("{roomy}/headroom").contains("No bus clips. The least headroom is 16.98 dB.")
   })
 }
-
-// Its clip point is 18 dB. Kit clips three below the master, and Toms would if that were 0 dB.
-const arena = """
-  \{"name": "Arena", "clip_point": 1800, "master": \{
-    "name": "Master", "trim": -1000,
-    "buses": [
-      \{"name": "Band", "buses": [
-        \{"name": "Drums", "trim": -600, "buses": [
-          \{"name": "Kit", "channels": [\{"name": "Kick", "peak": 2000}]},
-          \{"name": "Toms", "channels": [\{"name": "Rack", "peak": 1000}]}]}]},
-      \{"name": "Choir", "channels": [\{"name": "Altos", "peak": 1800}]}]}}
-  """
 
 test "every bus is judged against the show's clip point, and each that clips is named"
     with scenarios {
