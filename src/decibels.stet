@@ -2,7 +2,7 @@
 // are no floats, so a sum is exact whatever its order, and is the same on every machine.
 
 // The amplitude of a signal at the reference level.
-const unit = 1_000_000_000_000_000
+pub const unit = 1_000_000_000_000_000
 
 // An amplitude grows tenfold in 20 dB.
 const decade = 2_000
@@ -34,6 +34,7 @@ fn make_mantissas() -> List<Mantissa> {
 // Returns the amplitude of a signal that's this many hundredths of a decibel below the reference.
 pub fn amplitude_below(drop: Int) -> Amplitude {
   require drop >= 0
+  claim never panics
 
   if drop > 15 * decade { return 0 }  // It's less than one part in `unit`.
   decades = drop.ceil_div(decade)
@@ -52,6 +53,8 @@ fn power_beyond(rise: Int) -> i128 {
 // Returns the Rise that's nearest to how far a power is above the reference.
 pub fn rise_of(power: i128) -> Rise {
   require power < power_beyond(max_rise)
+  claim never panics
+  claim terminates
 
   var low = 0, high = max_rise
   while low < high {
@@ -65,5 +68,5 @@ pub fn rise_of(power: i128) -> Rise {
 // Writes hundredths as decibels, as in "-6.02".
 pub fn text(hundredths: Int) -> Text {
   sign = if hundredths < 0 { "-" } else { "" }
-  "{sign}{hundredths.abs() / 100}.{(hundredths.abs() % 100).zero_pad(2)}"
+  "{sign}{(hundredths / 100).abs()}.{(hundredths % 100).abs().zero_pad(2)}"
 }

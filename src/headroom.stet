@@ -1,6 +1,6 @@
 // How far each bus of a show is below the clip point, in hundredths of a decibel.
 import ./levels
-import ./rig { Bus, Channel, Setting, Show }
+import ./rig { Bus, Channel, Setting, Show, is_within_limits }
 
 pub table Status | label: Str {
   silent         | "Silent"
@@ -12,6 +12,7 @@ pub table Status | label: Str {
 pub data Reading { level: Int?, headroom: Int?, status: Status }
 
 fn reading_of(bus: Bus, clip_point: Setting) -> Reading {
+  proved require is_within_limits(bus)
   claim if levels.of_bus(bus) returns level { result.level == level }
   claim match result.level {
     some(level) => result.headroom is some(headroom)
@@ -44,9 +45,18 @@ pub data Row {
 }
 
 // Returns a row for each bus. The master is first, and each bus is followed by those inside it.
-pub fn rows(show: Show) -> List<Row> { rows_from(show.master, [], show.clip_point) }
+pub fn rows(show: Show) -> List<Row> {
+  claim never panics except ["deep recursion"]
+  claim terminates
+
+  rows_from(show.master, [], show.clip_point)
+}
 
 fn rows_from(bus: Bus, above: [Text], clip_point: Setting) -> List<Row> {
+  proved require is_within_limits(bus)
+  claim never panics except ["deep recursion"]
+
+  proof rig.inner_buses_are_within_limits(bus)
   reading = reading_of(bus, clip_point)
   row = Row { name: bus.name, above, trim: bus.trim, channels: bus.channels, reading }
   path = above + [bus.name]

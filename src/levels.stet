@@ -3,7 +3,7 @@ part levels_proofs
 
 import unicode
 import ./mixing { Feed }
-import ./rig { Bus, Channel }
+import ./rig { Bus, Channel, is_within_limits }
 
 // Returns the channel's peak after its fader, or none if it's muted.
 pub fn of_channel(channel: Channel) -> Int? {
@@ -14,7 +14,13 @@ pub fn of_channel(channel: Channel) -> Int? {
 }
 
 // Returns the bus's level after its trim, or none if no unmuted channel reaches it.
-pub fn of_bus(bus: Bus) -> Int? { bus_output(bus)?.level }
+pub fn of_bus(bus: Bus) -> Int? {
+  proved require is_within_limits(bus)
+  claim never panics except ["deep recursion"]
+  claim if result is some(level) { -(1 << 40) <= level <= 1 << 40 }
+
+  bus_output(bus)?.level
+}
 
 fn channel_output(channel: Channel) -> Feed? {
   if channel.muted { return none }
@@ -31,19 +37,49 @@ fn channel_outputs(channels: [Channel]) -> List<Feed> {
   channels.filter_map(channel_output)
 }
 
+fn inputs_of(channels: [Channel], inner: [Feed?]) -> List<Feed> {
+  claim every channel in channels { channel_output(channel) returns _ }
+  claim identical(result, channels.filter_map(channel_output) + inner.filter_map(feed => feed))
+  claim result.sum(feed => feed.signal_count())
+    <= channels.size + inner.sum(feed => signals_in(feed))
+  claim every limit in 40_000..=1 << 40 {
+    if every feed in inner { stays_within(feed, limit) } {
+      every feed in result { feed.is_within(limit) }
+    }
+  }
+
+  own = channel_outputs(channels)
+  prove every feed in own { feed.signal_count() == 1 and feed.is_within(40_000) }
+  proof silent_buses_add_no_signals(inner)
+  own + inner.filter_map(feed => feed)
+}
+
 // Mixes a bus's own channels with what the buses inside it send.
 fn mix_bus(channels: [Channel], inner: [Feed?], trim: Int) -> Feed? {
-  mixing.mix(channel_outputs(channels) + inner.filter_map(feed => feed), trim)
+  proved require can_mix_bus(channels, inner, trim)
+  claim never panics
+
+  mixing.mix(inputs_of(channels, inner), trim)
 }
 
 fn bus_output(bus: Bus) -> Feed? {
+  proved require is_within_limits(bus)
+  claim never panics except ["deep recursion"]
   claim is_mixable(bus) and identical(result, output_of(bus))
+  claim signals_in(result) <= rig.channels_in(bus)
+  claim stays_within(result, 40_000 + 28_000 * rig.buses_in(bus))
 
-  mix_bus(bus.channels, bus.buses.map(bus_output), bus.trim)
+  proof rig.inner_buses_are_within_limits(bus)
+  inner = bus.buses.map(bus_output)
+  spec limit = 40_000 + 28_000 * (rig.buses_in(bus) - 1)
+  prove every feed in inner { stays_within(feed, limit) }
+  prove inner.sum(feed => signals_in(feed)) <= bus.buses.sum(each => rig.channels_in(each))
+  mix_bus(bus.channels, inner, bus.trim)
 }
 
 // A bus is never quieter than any unmuted channel or any bus that feeds it, after its trim.
 pub proof fn never_below_an_input(bus: Bus) {
+  require is_within_limits(bus)
   claim if of_bus(bus) returns found {
     every channel in bus.channels {
       if not channel.muted {
@@ -57,6 +93,8 @@ pub proof fn never_below_an_input(bus: Bus) {
       if of_bus(inner) returns some(input) { found is some(level) and level >= input + bus.trim }
     }
   }
+
+  rig.inner_buses_are_within_limits(bus)
 }
 
 spec fn unmuted(channels: [Channel]) -> [Channel] { channels.filter(channel => not channel.muted) }
@@ -74,7 +112,7 @@ spec fn is_same_mix(a: Bus, b: Bus) -> Bool {
 
 // Neither a muted channel nor the order of a bus's inputs changes that bus or any above it.
 pub proof fn muted_channels_and_order_are_ignored(a: Bus, b: Bus) {
-  require is_same_mix(a, b)
+  require is_within_limits(a), is_within_limits(b), is_same_mix(a, b)
   claim if of_bus(a) returns first and of_bus(b) returns second { first == second }
 
   if bus_output(a) returns _ and bus_output(b) returns _ { same_output(a, b) }

@@ -1,10 +1,30 @@
 // The steps behind the claims in levels.stet.
 part of levels
 
+spec fn signals_in(output: Feed?) -> Int {
+  if output is some(feed) { feed.signal_count() } else { 0 }
+}
+
+spec fn stays_within(output: Feed?, limit: Int) -> Bool {
+  if output is some(feed) { feed.is_within(limit) } else { true }
+}
+
+spec fn can_mix_bus(channels: [Channel], inner: [Feed?], trim: Int) -> Bool {
+  channels.size + inner.sum(feed => signals_in(feed)) <= mixing.max_signals
+    and every feed in inner { stays_within(feed, 1 << 40) }
+    and -20_000 <= trim <= 20_000
+}
+
+proof fn silent_buses_add_no_signals(inner: [Feed?]) {
+  claim inner.filter_map(feed => feed).sum(feed => feed.signal_count())
+    == inner.sum(feed => signals_in(feed))
+}
+
 // The prover can't look inside recursive code, so this stands for `bus_output`. It needs a value
 // even where that would panic, and `is_mixable` says that this isn't such a case.
 spec fn output_of(bus: Bus) -> Feed? {
   inner = bus.buses.map(each => output_of(each))
+  if not can_mix_bus(bus.channels, inner, bus.trim) { return none }
   if not mix_bus(bus.channels, inner, bus.trim) returns _ { return none }
   mix_bus(bus.channels, inner, bus.trim)
 }
@@ -13,6 +33,7 @@ spec fn inner_outputs(bus: Bus) -> [Feed?] { bus.buses.map(each => output_of(eac
 
 spec fn is_mixable(bus: Bus) -> Bool {
   bus.buses.count(each => not is_mixable(each)) == 0
+    and can_mix_bus(bus.channels, inner_outputs(bus), bus.trim)
     and mix_bus(bus.channels, inner_outputs(bus), bus.trim) returns _
 }
 
@@ -33,21 +54,18 @@ proof fn same_output(a: Bus, b: Bus) {
 
 proof fn same_bus(a: [Channel], b: [Channel], inner_a: [Feed?], inner_b: [Feed?], trim: Int) {
   require is_permutation(unmuted(a), unmuted(b)), is_permutation(inner_a, inner_b)
+  require can_mix_bus(a, inner_a, trim), can_mix_bus(b, inner_b, trim)
   claim if mix_bus(a, inner_a, trim) returns first and mix_bus(b, inner_b, trim) returns second {
     identical(first, second)
   }
 
-  if channel_outputs(a) returns feeds_a and channel_outputs(b) returns feeds_b {
+  if inputs_of(a, inner_a) returns feeds_a and inputs_of(b, inner_b) returns feeds_b {
     // On both sides only the unmuted channels count, and those are the same but for their order.
     muted_are_skipped(a)
     muted_are_skipped(b)
     permutation_filter_map(unmuted(a), unmuted(b), channel_output)
     permutation_filter_map(inner_a, inner_b, feed => feed)
-    mixing.order_is_ignored(
-      feeds_a + inner_a.filter_map(feed => feed),
-      feeds_b + inner_b.filter_map(feed => feed),
-      trim,
-    )
+    mixing.order_is_ignored(feeds_a, feeds_b, trim)
   }
 }
 

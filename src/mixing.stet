@@ -1,5 +1,5 @@
 // Adds up the inputs of one bus. Every level here is in hundredths of a decibel.
-import ./decibels
+import ./decibels { unit }
 
 // One channel's share of a feed. Signals with the same group are correlated, and one whose group is
 // empty is independent of every other.
@@ -11,6 +11,23 @@ Signal is Ordered
 pub type Feed { pub readonly level: Int, signals: List<Signal> }
   claim every signal in @signals { signal.level <= @level }
 
+// The most signals that can be mixed without going past `decibels.max_rise`.
+pub const max_signals = 10_000
+
+pub spec fn Feed.signal_count(self) -> Int { @signals.size }
+
+// True if no level in the feed is further than this from 0 dB.
+pub spec fn Feed.is_within(self, limit: Int) -> Bool {
+  -limit <= @level <= limit and every signal in @signals { -limit <= signal.level }
+}
+
+// True if mixing these overflows nothing.
+pub spec fn can_mix(inputs: [Feed], trim: Int) -> Bool {
+  inputs.sum(input => input.signal_count()) <= max_signals
+    and every input in inputs { input.is_within(1 << 40) }
+    and -(1 << 40) <= trim <= 1 << 40
+}
+
 pub fn Feed.of_channel(group: Str, level: Int) -> Feed {
   Feed { level, signals: [Signal { group, level }] }
 }
@@ -18,17 +35,39 @@ pub fn Feed.of_channel(group: Str, level: Int) -> Feed {
 // Returns the power of these signals together, relative to a level that none of them is above.
 // Those of one group have to be next to each other.
 fn power(signals: [Signal], reference: Int) -> i128 {
+  proved require signals.size <= max_signals
+  proved require every signal in signals { 0 <= reference - signal.level <= 1 << 41 }
+  claim never panics
+  claim 0 <= result <= signals.size * max_signals * unit * unit
+
+  runs = signals.chunks_by(signal => signal.group)
   var total = i128(0)
-  for run in signals.chunks_by(signal => signal.group) {
-    amplitudes = run.map(signal => i128(decibels.amplitude_below(reference - signal.level)))
-    total += if run[0].group.is_empty() {
-      amplitudes.sum(amplitude => amplitude * amplitude)
-    } else {
-      amplitudes.sum() * amplitudes.sum()
-    }
+  for at, run in runs {
+    invariant 0 <= total <= runs[..at].sum(each => each.size) * max_signals * unit * unit
+
+    total += run_power(run, reference)
   }
 
   total
+}
+
+fn run_power(run: [Signal], reference: Int) -> i128 {
+  proved require 0 < run.size <= max_signals
+  proved require every signal in run { 0 <= reference - signal.level <= 1 << 41 }
+  claim never panics
+  claim 0 <= result <= run.size * max_signals * unit * unit
+
+  var amplitudes = i128(0), powers = i128(0)
+  for at, signal in run {
+    invariant 0 <= amplitudes <= at * unit and 0 <= powers <= at * unit * unit
+
+    amplitude = i128(decibels.amplitude_below(reference - signal.level))
+    amplitudes += amplitude
+    powers += amplitude * amplitude
+  }
+
+  proof product_grows(amplitudes, amplitudes, run.size * unit, max_signals * unit)
+  if run[0].group.is_empty() { powers } else { amplitudes * amplitudes }
 }
 
 fn loudest_level(inputs: [Feed]) -> Int? { inputs.map(input => input.level).max() }
@@ -37,19 +76,35 @@ fn loudest_level(inputs: [Feed]) -> Int? { inputs.map(input => input.level).max(
 fn sorted_signals(inputs: [Feed]) -> List<Signal> {
   claim is_permutation(result, inputs.flat_map(input => input.signals))
   claim result.sorted((a, b) => a < b)
+  claim result.size == inputs.sum(input => input.signal_count())
 
   inputs.flat_map(input => input.signals).sorted()
 }
 
 // Returns what a bus with these inputs and this trim sends on, or none if it's silent.
 pub fn mix(inputs: [Feed], trim: Int) -> Feed? {
+  proved require can_mix(inputs, trim)
+  claim never panics
   claim (result is none) == inputs.is_empty()
   claim if result is some(output) {
     every input in inputs { output.level >= input.level + trim }
   }
 
+  claim if result is some(output) {
+    output.signal_count() == inputs.sum(input => input.signal_count())
+  }
+
+  claim if result is some(output) {
+    every limit in 0..=1 << 40 {
+      if every input in inputs { input.is_within(limit) } {
+        output.is_within(limit + decibels.max_rise + max(trim, -trim))
+      }
+    }
+  }
+
   loudest = try loudest_level(inputs)
   signals = sorted_signals(inputs)
+  prove every signal in signals { -(1 << 40) <= signal.level <= loudest }
   Feed {
     level: loudest + decibels.rise_of(power(signals, loudest)) + trim,
     signals: signals.map(signal => Signal { group: signal.group, level: signal.level + trim }),
@@ -58,7 +113,7 @@ pub fn mix(inputs: [Feed], trim: Int) -> Feed? {
 
 // Reordering a bus's inputs changes nothing that it sends on.
 pub proof fn order_is_ignored(a: [Feed], b: [Feed], trim: Int) {
-  require is_permutation(a, b)
+  require is_permutation(a, b), can_mix(a, trim), can_mix(b, trim)
   claim if mix(a, trim) returns first and mix(b, trim) returns second { identical(first, second) }
 
   spec of_a = a.flat_map(input => input.signals)

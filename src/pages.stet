@@ -37,6 +37,9 @@ pub fn of_listing(listing: Listing) -> Html {
 }
 
 pub fn of_show(id: Str, show: Show) -> Html {
+  claim never panics except ["deep recursion"]
+  claim terminates
+
   rows = headroom.rows(show)
   var lines = List<Html>()
   for row in rows {

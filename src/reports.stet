@@ -36,6 +36,9 @@ BusReport is Json { writes_null = true }
 data Report is Json { name: Text, clip_point: Int, buses: List<BusReport> }
 
 fn report_of(show: Show) -> Report {
+  claim never panics except ["deep recursion"]
+  claim terminates
+
   buses = headroom.rows(show).map(row => BusReport {
     name: row.name,
     above: row.above,

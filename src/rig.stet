@@ -23,15 +23,53 @@ pub data Channel {
 pub data Bus { name: Name, trim: Setting = 0, channels: List<Channel> = [], buses: List<Bus> = [] }
 
 // These count the bus itself and everything that feeds it.
-fn Bus.channel_count(self) -> Int { @channels.size + @buses.sum(inner => inner.channel_count()) }
-fn Bus.bus_count(self) -> Int { 1 + @buses.sum(inner => inner.bus_count()) }
+pub spec fn channels_in(bus: Bus) -> Int {
+  claim result >= 0
+
+  bus.channels.size + bus.buses.sum(inner => channels_in(inner))
+}
+
+pub spec fn buses_in(bus: Bus) -> Int {
+  claim result >= 1
+
+  1 + bus.buses.sum(inner => buses_in(inner))
+}
+
+// This is true of every bus in a Show.
+pub spec fn is_within_limits(bus: Bus) -> Bool {
+  channels_in(bus) <= 4_000 and buses_in(bus) <= 1_000
+}
+
+pub proof fn inner_buses_are_within_limits(bus: Bus) {
+  require is_within_limits(bus)
+  claim every inner in bus.buses { is_within_limits(inner) and buses_in(inner) < buses_in(bus) }
+}
+
+fn Bus.channel_count(self) -> Int {
+  claim result == channels_in(self)
+
+  @channels.size + @buses.sum(inner => inner.channel_count())
+}
+
+fn Bus.bus_count(self) -> Int {
+  claim result == buses_in(self)
+
+  1 + @buses.sum(inner => inner.bus_count())
+}
+
 fn Bus.depth(self) -> Int { 1 + (@buses.map(inner => inner.depth()).max() else 0) }
+
+// These are never none. A proof can only use a count in a `where` if it's optional, since it
+// doesn't otherwise know that the counting returned.
+fn Bus.known_channel_count(self) -> Int? { @channel_count() }
+fn Bus.known_bus_count(self) -> Int? { @bus_count() }
 
 // The limits bound the work of a request. The one on channels also keeps every bus within
 // `decibels.max_rise` of its loudest input.
 pub data Show { name: Name, clip_point: Setting = 0, master: Bus }
-  where master.channel_count() <= 4_000, "must have at most 4,000 channels",
-    master.bus_count() <= 1_000, "must have at most 1,000 buses",
+  where master.known_channel_count() is some(count) and count <= 4_000,
+    "must have at most 4,000 channels",
+    master.known_bus_count() is some(count) and count <= 1_000, "must have at most 1,000 buses",
     master.depth() <= 16, "must have buses at most 16 deep"
 
 pub Show is Json

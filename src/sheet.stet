@@ -8,6 +8,9 @@ import ./rig { Show }
 fn number_cell(hundredths: Int?) -> Text { decibels.text(hundredths else return "") }
 
 pub fn of_show(show: Show) -> csv.Writer {
+  claim never panics except ["deep recursion"]
+  claim terminates
+
   var sheet = csv.Writer.for_people(',', [:words, :words])
   sheet.write_row([
     "Bus", "Feeds into", "Trim (dB)", "Level (dB)", "Clip point (dB)", "Headroom (dB)", "Status",
