@@ -1,4 +1,6 @@
 // How far each bus of a show is below the clip point, in hundredths of a decibel.
+part headroom_proofs
+
 import ./levels
 import ./rig { Bus, Channel, Setting, Show, is_within_limits }
 
@@ -11,15 +13,19 @@ pub table Status | label: Str {
 // A silent bus has no level and no headroom. One that's over the clip point has negative headroom.
 pub data Reading { level: Int?, headroom: Int?, status: Status }
 
+// True if this is what should be reported of the bus.
+spec fn is_reading_of(reading: Reading, bus: Bus, clip_point: Int) -> Bool {
+  reading.level == levels.level_of(bus) and match reading.level {
+    some(level) => reading.headroom is some(headroom)
+      and headroom == clip_point - level
+      and reading.status == if level >= clip_point { :clips } else { :ok }
+    none => reading.headroom is none and reading.status == :silent
+  }
+}
+
 fn reading_of(bus: Bus, clip_point: Setting) -> Reading {
   proved require is_within_limits(bus)
-  claim if levels.of_bus(bus) returns level { result.level == level }
-  claim match result.level {
-    some(level) => result.headroom is some(headroom)
-      and headroom == clip_point - level
-      and result.status == if level >= clip_point { :clips } else { :ok }
-    none => result.headroom is none and result.status == :silent
-  }
+  claim is_reading_of(result, bus, clip_point)
 
   // A channel that's enough to clip the bus by itself is never hidden by the other inputs.
   claim every channel in bus.channels {
@@ -44,10 +50,33 @@ pub data Row {
   reading: Reading,
 }
 
+// A bus, and the names of those that it goes through, from the master down.
+spec data Place { bus: Bus, above: List<Text> }
+
+// Lists the bus and each one that feeds it, at any depth.
+spec fn places(bus: Bus, above: [Text]) -> [Place] {
+  [Place { bus, above }] + bus.buses.flat_map(inner => places(inner, above + [bus.name]))
+}
+
+spec fn is_row_of(row: Row, place: Place, clip_point: Int) -> Bool {
+  row.name == place.bus.name
+    and row.above == place.above
+    and row.trim == place.bus.trim
+    and row.channels == place.bus.channels
+    and is_reading_of(row.reading, place.bus, clip_point)
+}
+
+spec fn are_rows_of(found: [Row], wanted: [Place], clip_point: Int) -> Bool {
+  found.size == wanted.size
+    and every at in 0..found.size { is_row_of(found[at], wanted[at], clip_point) }
+}
+
 // Returns a row for each bus. The master is first, and each bus is followed by those inside it.
 pub fn rows(show: Show) -> List<Row> {
   claim never panics except ["deep recursion"]
   claim terminates
+  claim are_rows_of(result, places(show.master, []), show.clip_point)
+  claim result.size == rig.buses_in(show.master) by { each_bus_has_one_place(show.master, []) }
 
   rows_from(show.master, [], show.clip_point)
 }
@@ -55,10 +84,22 @@ pub fn rows(show: Show) -> List<Row> {
 fn rows_from(bus: Bus, above: [Text], clip_point: Setting) -> List<Row> {
   proved require is_within_limits(bus)
   claim never panics except ["deep recursion"]
+  claim are_rows_of(result, places(bus, above), clip_point)
 
   proof rig.inner_buses_are_within_limits(bus)
   reading = reading_of(bus, clip_point)
-  row = Row { name: bus.name, above, trim: bus.trim, channels: bus.channels, reading }
   path = above + [bus.name]
-  [row] + bus.buses.flat_map(inner => rows_from(inner, path, clip_point))
+  var found: List<Row> = [
+    Row { name: bus.name, above, trim: bus.trim, channels: bus.channels, reading },
+  ]
+  for at, inner in bus.buses {
+    spec done =
+      [Place { bus, above }] + bus.buses[..at].flat_map(each => places(each, above + [bus.name]))
+
+    invariant are_rows_of(found, done, clip_point)
+
+    found.append(rows_from(inner, path, clip_point))
+  }
+
+  found
 }

@@ -17,9 +17,16 @@ pub fn of_channel(channel: Channel) -> Int? {
 pub fn of_bus(bus: Bus) -> Int? {
   proved require is_within_limits(bus)
   claim never panics except ["deep recursion"]
+  claim result == level_of(bus)
   claim if result is some(level) { -(1 << 40) <= level <= 1 << 40 }
 
   bus_output(bus)?.level
+}
+
+// This stands for `of_bus` in other modules' claims.
+pub spec fn level_of(bus: Bus) -> Int? {
+  opaque
+  output_of(bus)?.level
 }
 
 fn channel_output(channel: Channel) -> Feed? {
