@@ -71,11 +71,16 @@ spec fn are_rows_of(found: [Row], wanted: [Place], clip_point: Int) -> Bool {
     and every at in 0..found.size { is_row_of(found[at], wanted[at], clip_point) }
 }
 
+// True if there's a row for each of the show's buses, in order, with that bus's own reading.
+pub spec fn is_table_of(found: [Row], show: Show) -> Bool {
+  are_rows_of(found, places(show.master, []), show.clip_point)
+}
+
 // Returns a row for each bus. The master is first, and each bus is followed by those inside it.
 pub fn rows(show: Show) -> List<Row> {
   claim never panics except ["deep recursion"]
   claim terminates
-  claim are_rows_of(result, places(show.master, []), show.clip_point)
+  claim is_table_of(result, show)
   claim result.size == rig.buses_in(show.master) by { each_bus_has_one_place(show.master, []) }
 
   rows_from(show.master, [], show.clip_point)
@@ -102,4 +107,40 @@ fn rows_from(bus: Bus, above: [Text], clip_point: Setting) -> List<Row> {
   }
 
   found
+}
+
+// What's said of a show as a whole: the buses that clip, or else the least headroom of any bus.
+pub type Verdict = clips(List<Text>) | safe(Int) | silent
+
+spec fn reaches(bus: Bus, level: Int) -> Bool {
+  levels.level_of(bus) is some(found) and found >= level
+}
+
+// This speaks only of the show's buses and their levels, and not of its rows.
+pub spec fn is_verdict_of(said: Verdict, show: Show) -> Bool {
+  all = places(show.master, [])
+  match said {
+    :clips(names) => names.size > 0
+      and names
+        == all.filter(place => reaches(place.bus, show.clip_point)).map(place => place.bus.name)
+    :safe(least) => least > 0
+      and every place in all { not reaches(place.bus, show.clip_point - least + 1) }
+      and any place in all { reaches(place.bus, show.clip_point - least) }
+    :silent => every place in all { levels.level_of(place.bus) is none }
+  }
+}
+
+// Only the claims read the show.
+pub fn verdict(found: [Row], _show: Show) -> Verdict {
+  proved require is_table_of(found, _show)
+  claim is_verdict_of(result, _show)
+
+  clipping = found.filter_map(row => clipping_name(row))
+  proof clipping_rows_are_clipping_buses(found, places(_show.master, []), _show.clip_point)
+  if not clipping.is_empty() { return :clips(clipping) }
+  :safe(found.filter_map(row => row.reading.headroom).min() else return :silent)
+}
+
+fn clipping_name(row: Row) -> Text? {
+  if row.reading.status is :clips { row.name } else { none }
 }

@@ -16,3 +16,13 @@ proof fn each_bus_has_one_place(bus: Bus, above: [Text]) {
 proof fn size_of_flat_map<T: Exact, U: Exact>(items: [T], f: fn(T) -> List<U>) {
   claim items.flat_map(f).size == items.sum(item => f(item).size)
 }
+
+proof fn clipping_rows_are_clipping_buses(found: [Row], all: [Place], clip_point: Int) {
+  require are_rows_of(found, all, clip_point)
+  claim found.filter_map(row => clipping_name(row))
+    == all.filter(place => reaches(place.bus, clip_point)).map(place => place.bus.name)
+
+  if found.size > 0 {
+    clipping_rows_are_clipping_buses(found[..found.size - 1], all[..found.size - 1], clip_point)
+  }
+}

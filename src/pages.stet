@@ -1,7 +1,7 @@
 // The HTML of the list of shows, and of each show's bus tree.
 import markup
 import ./decibels
-import ./headroom { Row }
+import ./headroom { Row, Verdict }
 import ./levels
 import ./rig { Channel, Show }
 import ./shows { Listing }
@@ -39,8 +39,11 @@ pub fn of_listing(listing: Listing) -> Html {
 pub fn of_show(id: Str, show: Show) -> Html {
   claim never panics except ["deep recursion"]
   claim terminates
+  claim before verdict_line(verdict) { headroom.is_verdict_of(verdict, show) }
+  claim verdict_line called
 
   rows = headroom.rows(show)
+  verdict = headroom.verdict(rows, show)
   var lines = List<Html>()
   for row in rows {
     lines.push(bus_line(row))
@@ -50,7 +53,7 @@ pub fn of_show(id: Str, show: Show) -> Html {
   document(show.name, """
     <a href="/">All shows</a>
     <h1>{show.name}</h1>
-    {verdict(rows)}
+    {verdict_line(verdict)}
     <p>Levels are in dB, after each fader or trim. The clip point is {decibels.text(show.clip_point)} dB.
     <a href="/shows/{id}/headroom.csv">Download the table</a></p>
     <div class="scroll"><table>
@@ -60,17 +63,15 @@ pub fn of_show(id: Str, show: Show) -> Html {
     """)
 }
 
-fn verdict(rows: [Row]) -> Html {
-  clipping = rows.filter_map(row => if row.reading.status is :clips { row.name } else { none })
-  if not clipping.is_empty() {
-    count = clipping.size.with_noun("bus", "buses")
-    return "<p class='verdict clips'>{count} will clip: {clipping.join(", ")}.</p>"
-  }
-
-  match rows.filter_map(row => row.reading.headroom).min() {
-    some(least) =>
+fn verdict_line(verdict: Verdict) -> Html {
+  match verdict {
+    :clips(names) => {
+      count = names.size.with_noun("bus", "buses")
+      "<p class='verdict clips'>{count} will clip: {names.join(", ")}.</p>"
+    }
+    :safe(least) =>
       "<p class='verdict'>No bus clips. The least headroom is {decibels.text(least)} dB.</p>"
-    none => "<p class='verdict silent'>Every bus is silent.</p>"
+    :silent => "<p class='verdict silent'>Every bus is silent.</p>"
   }
 }
 
