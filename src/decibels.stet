@@ -41,6 +41,12 @@ pub fn amplitude_below(drop: Int) -> Amplitude {
   mantissas[decades * decade - drop] / 10.pow(decades)
 }
 
+// This stands for `amplitude_below` in claims.
+pub spec fn amplitude_at(drop: Int) -> Int {
+  opaque
+  if 0 <= drop <= 1 << 41 { amplitude_below(drop) } else { 0 }
+}
+
 // Returns the least power that rounds to more than this rise, which is that of half a hundredth
 // more. A power is the square of an amplitude, so it grows tenfold in half as many decibels.
 fn power_beyond(rise: Int) -> i128 {
@@ -50,14 +56,26 @@ fn power_beyond(rise: Int) -> i128 {
   i128(mantissas[doubled % decade]) * 10.pow(doubled / decade) * unit
 }
 
+// True if the power is within half a hundredth of this rise. One that's below the reference has a
+// rise of 0.
+pub spec fn rounds_to(power: Int, rise: Int) -> Bool {
+  0 <= rise <= max_rise
+    and power < power_beyond(rise)
+    and (rise == 0 or power >= power_beyond(rise - 1))
+}
+
 // Returns the Rise that's nearest to how far a power is above the reference.
 pub fn rise_of(power: i128) -> Rise {
   require power < power_beyond(max_rise)
   claim never panics
   claim terminates
+  claim rounds_to(power, result)
 
   var low = 0, high = max_rise
   while low < high {
+    invariant 0 <= low <= high <= max_rise and power < power_beyond(high)
+    invariant low == 0 or power >= power_beyond(low - 1)
+
     middle = (low + high) / 2
     if power >= power_beyond(middle) { low = middle + 1 } else { high = middle }
   }

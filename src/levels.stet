@@ -2,6 +2,8 @@
 part levels_proofs
 
 import unicode
+import ./addition { Source }
+import ./decibels
 import ./mixing { Feed }
 import ./rig { Bus, Channel, is_within_limits }
 
@@ -123,4 +125,46 @@ pub proof fn muted_channels_and_order_are_ignored(a: Bus, b: Bus) {
   claim if of_bus(a) returns first and of_bus(b) returns second { first == second }
 
   if bus_output(a) returns _ and bus_output(b) returns _ { same_output(a, b) }
+}
+
+// The `returns` only leaves out running out of memory.
+spec fn group_of(channel: Channel) -> Text {
+  name = channel.group else return ""
+  if not unicode.name_key(name) returns _ { return "" }
+  unicode.name_key(name)
+}
+
+spec fn source_of(channel: Channel) -> Source {
+  Source { group: group_of(channel), level: channel.peak + channel.fader }
+}
+
+// Lists every unmuted channel that reaches the bus, at the level that it has before this bus's
+// trim.
+spec fn arrivals(bus: Bus) -> [Source] {
+  unmuted(bus.channels).map(channel => source_of(channel))
+    + bus.buses.flat_map(inner => addition.with_gain(arrivals(inner), inner.trim))
+}
+
+spec fn input_levels(bus: Bus) -> [Int] {
+  unmuted(bus.channels).map(channel => source_of(channel).level)
+    + bus.buses.filter_map(inner => level_of(inner))
+}
+
+// True if the sources add up to this level, taking the loudest of the inputs as the reference.
+spec fn is_sum_of(level: Int, sources: [Source], inputs: [Int]) -> Bool {
+  any loudest in inputs {
+    every input in inputs { input <= loudest }
+      and decibels.rounds_to(addition.power(sources, loudest), level - loudest)
+  }
+}
+
+// A bus's level is the sum of all the channels that reach it, rounded once, and then its trim.
+pub proof fn level_is_the_sum_of_its_channels(bus: Bus) {
+  require is_within_limits(bus)
+  claim if of_bus(bus) returns found { (found is none) == (arrivals(bus).size == 0) }
+  claim if of_bus(bus) returns some(level) {
+    is_sum_of(level - bus.trim, arrivals(bus), input_levels(bus))
+  }
+
+  if bus_output(bus) returns _ { output_is_the_sum(bus) }
 }

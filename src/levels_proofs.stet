@@ -91,3 +91,130 @@ proof fn count_filter_map<T: Exact, U: Exact>(items: [T], f: fn(T) -> U?, value:
   claim items.filter_map(f).count_of(value)
     == items.sum(item => if identical(f(item), some(value)) { 1 } else { 0 })
 }
+
+spec fn sources_of(output: Feed?) -> [Source] {
+  if output is some(feed) { feed.sources() } else { [] }
+}
+
+spec fn is_the_sum(bus: Bus) -> Bool {
+  match level_of(bus) {
+    some(level) =>
+      arrivals(bus).size > 0 and is_sum_of(level - bus.trim, arrivals(bus), input_levels(bus))
+    none => arrivals(bus).size == 0
+  }
+}
+
+proof fn output_is_the_sum(bus: Bus) {
+  require is_mixable(bus)
+  claim is_permutation(sources_of(output_of(bus)), addition.with_gain(arrivals(bus), bus.trim))
+  claim is_the_sum(bus)
+
+  prove every inner in bus.buses {
+    is_permutation(sources_of(output_of(inner)), addition.with_gain(arrivals(inner), inner.trim))
+  } by {
+    output_is_the_sum(inner)
+  }
+
+  if inputs_of(bus.channels, inner_outputs(bus)) returns inputs {
+    inputs_carry_the_arrivals(bus, inputs)
+    inputs_have_their_levels(bus, inputs)
+    mix_is_the_sum(inputs, bus.trim, arrivals(bus), input_levels(bus))
+  }
+}
+
+proof fn mix_is_the_sum(inputs: [Feed], trim: Int, sources: [Source], levels: [Int]) {
+  require mixing.can_mix(inputs, trim)
+  require is_permutation(mixing.sources_in(inputs), sources),
+    levels == inputs.map(input => input.level)
+  claim if mixing.mix(inputs, trim) returns output {
+    is_permutation(sources_of(output), addition.with_gain(sources, trim)) and match output {
+      some(feed) => sources.size > 0 and is_sum_of(feed.level - trim, sources, levels)
+      none => sources.size == 0
+    }
+  }
+
+  prove is_permutation(
+    addition.with_gain(mixing.sources_in(inputs), trim),
+    addition.with_gain(sources, trim),
+  )
+
+  if inputs.map(input => input.level).max() is some(loudest) {
+    addition.power_ignores_order(mixing.sources_in(inputs), sources, loudest)
+    prove mixing.is_loudest(loudest, inputs)
+    prove inputs[0].sources().size > 0
+  }
+}
+
+spec fn are_inputs_of(inputs: [Feed], bus: Bus) -> Bool {
+  every channel in bus.channels { channel_output(channel) returns _ }
+    and identical(
+      inputs,
+      bus.channels.filter_map(channel_output) + inner_outputs(bus).filter_map(feed => feed),
+    )
+}
+
+proof fn inputs_carry_the_arrivals(bus: Bus, inputs: [Feed]) {
+  require are_inputs_of(inputs, bus)
+  require every inner in bus.buses {
+    is_permutation(sources_of(output_of(inner)), addition.with_gain(arrivals(inner), inner.trim))
+  }
+
+  claim is_permutation(mixing.sources_in(inputs), arrivals(bus))
+
+  own_inputs(bus.channels)
+  inner_inputs(bus.buses)
+  flat_map_join(
+    bus.channels.filter_map(channel_output),
+    inner_outputs(bus).filter_map(feed => feed),
+    input => input.sources(),
+  )
+}
+
+proof fn inputs_have_their_levels(bus: Bus, inputs: [Feed]) {
+  require are_inputs_of(inputs, bus)
+  claim input_levels(bus) == inputs.map(input => input.level)
+
+  own_inputs(bus.channels)
+  inner_levels(bus.buses)
+}
+
+proof fn own_inputs(channels: [Channel]) {
+  require every channel in channels { channel_output(channel) returns _ }
+
+  spec feeds = channels.filter_map(channel_output)
+  claim identical(mixing.sources_in(feeds), unmuted(channels).map(channel => source_of(channel)))
+  claim feeds.map(feed => feed.level) == unmuted(channels).map(channel => source_of(channel).level)
+
+  if channels.last() is some(last) {
+    own_inputs(channels[..channels.size - 1])
+    one_input(last)
+  }
+}
+
+proof fn one_input(channel: Channel) {
+  require channel_output(channel) returns _
+  claim match channel_output(channel) {
+    some(feed) => not channel.muted
+      and feed.level == source_of(channel).level
+      and identical(feed.sources(), [source_of(channel)])
+    none => channel.muted
+  }
+}
+
+proof fn inner_inputs(buses: [Bus]) {
+  require every inner in buses {
+    is_permutation(sources_of(output_of(inner)), addition.with_gain(arrivals(inner), inner.trim))
+  }
+
+  claim is_permutation(
+    mixing.sources_in(buses.map(each => output_of(each)).filter_map(feed => feed)),
+    buses.flat_map(inner => addition.with_gain(arrivals(inner), inner.trim)),
+  )
+
+  if buses.size > 0 { inner_inputs(buses[..buses.size - 1]) }
+}
+
+proof fn inner_levels(buses: [Bus]) {
+  claim buses.map(each => output_of(each)).filter_map(feed => feed).map(feed => feed.level)
+    == buses.filter_map(inner => level_of(inner))
+}
