@@ -88,3 +88,44 @@ pub fn text(hundredths: Int) -> Text {
   sign = if hundredths < 0 { "-" } else { "" }
   "{sign}{(hundredths / 100).abs()}.{(hundredths % 100).abs().zero_pad(2)}"
 }
+
+// A power rounds to only one rise.
+pub proof fn rise_is_unique(power: Int, a: Int, b: Int) {
+  require rounds_to(power, a), rounds_to(power, b)
+  claim a == b
+
+  if a < b { thresholds_grow(a, b - 1) }
+  if b < a { thresholds_grow(b, a - 1) }
+}
+
+proof fn thresholds_grow(low: Int, high: Int) {
+  require 0 <= low <= high <= max_rise
+  decreases high
+  claim power_beyond(low) <= power_beyond(high)
+
+  if low < high {
+    thresholds_grow(low, high - 1)
+    next_threshold_is_higher(high - 1)
+  }
+}
+
+proof fn next_threshold_is_higher(rise: Int) {
+  require 0 <= rise < max_rise
+  claim power_beyond(rise) <= power_beyond(rise + 1)
+
+  spec at = (2 * rise + 1) % decade
+  if at + 2 < decade {
+    prove mantissas[at] < mantissas[at + 1]
+    prove mantissas[at + 1] < mantissas[at + 2]
+  }
+
+  prove power_beyond(rise) <= power_beyond(rise + 1) by { cases (2 * rise + 1) / decade }
+}
+
+// Twice the amplitude is 6.02 dB more, and twice the power is 3.01 dB more.
+pub proof fn doubling() {
+  claim rounds_to(4 * amplitude_at(0) * amplitude_at(0), 602)
+  claim rounds_to(2 * amplitude_at(0) * amplitude_at(0), 301)
+  claim rounds_to(4 * amplitude_at(602) * amplitude_at(602), 0)
+  claim rounds_to(2 * amplitude_at(301) * amplitude_at(301), 0)
+}

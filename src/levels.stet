@@ -168,3 +168,23 @@ pub proof fn level_is_the_sum_of_its_channels(bus: Bus) {
 
   if bus_output(bus) returns _ { output_is_the_sum(bus) }
 }
+
+// A channel by itself keeps its level. Two that reach a bus at one level rise by 6.02 dB if they're
+// in one group, and otherwise by 3.01 dB, whichever buses they came through.
+pub proof fn equal_channels_rise(bus: Bus) {
+  require is_within_limits(bus)
+
+  spec channels = arrivals(bus)
+  claim if channels.size == 1 and of_bus(bus) returns found {
+    found is some(level) and level == channels[0].level + bus.trim
+  }
+
+  claim if channels.size == 2
+      and channels[0].level == channels[1].level
+      and of_bus(bus) returns found {
+    found is some(level)
+      and level == channels[0].level + addition.rise_of_pair(channels[0], channels[1]) + bus.trim
+  }
+
+  if bus_output(bus) returns _ { few_channels(bus) }
+}

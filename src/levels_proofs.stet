@@ -218,3 +218,73 @@ proof fn inner_levels(buses: [Bus]) {
   claim buses.map(each => output_of(each)).filter_map(feed => feed).map(feed => feed.level)
     == buses.filter_map(inner => level_of(inner))
 }
+
+// The level of one source, or of two equal ones.
+spec fn simple_sum(sources: [Source]) -> Int? {
+  if sources.size == 1 { return sources[0].level }
+  if sources.size != 2 or sources[0].level != sources[1].level { return none }
+  sources[0].level + addition.rise_of_pair(sources[0], sources[1])
+}
+
+proof fn few_channels(bus: Bus) {
+  require is_mixable(bus)
+  claim if simple_sum(arrivals(bus)) is some(sum) {
+    level_of(bus) is some(level) and level == sum + bus.trim
+  }
+
+  spec sources = arrivals(bus)
+  output_is_the_sum(bus)
+  if simple_sum(sources) is some(sum) and level_of(bus) is some(level) {
+    // An inner bus that isn't silent has either one of the sources or both.
+    prove every inner in bus.buses {
+      if level_of(inner) is some(input) { input == sources[0].level or input == sum }
+    } by {
+      output_is_the_sum(inner)
+      few_channels(inner)
+      part_of_few(bus, inner)
+    }
+
+    prove every channel in unmuted(bus.channels) { source_of(channel).level == sources[0].level }
+    prove every input in input_levels(bus) { input == sources[0].level or input == sum }
+    prove every input in input_levels(bus) {
+      if decibels.rounds_to(addition.power(sources, input), level - bus.trim - input) {
+        level - bus.trim == sum
+      }
+    } by {
+      if sources.size == 1 {
+        addition.one_source_keeps_its_level(sources, level - bus.trim)
+      } else {
+        addition.equal_pair_rises(sources, input, level - bus.trim)
+      }
+    }
+  }
+}
+
+proof fn part_of_few(bus: Bus, inner: Bus) {
+  require any each in bus.buses { identical(each, inner) }
+  require arrivals(inner).size > 0
+  claim if simple_sum(arrivals(bus)) is some(whole) {
+    simple_sum(arrivals(inner)) is some(part)
+      and (part + inner.trim == whole or part + inner.trim == arrivals(bus)[0].level)
+  }
+
+  spec piece = addition.with_gain(arrivals(inner), inner.trim)
+  spec all = arrivals(bus)
+  if bus.buses.find_where(each => identical(each, inner)) is some(at) {
+    spec before = unmuted(bus.channels).map(channel => source_of(channel))
+      + bus.buses[..at].flat_map(each => addition.with_gain(arrivals(each), each.trim))
+    spec after = bus.buses[at + 1..].flat_map(each => addition.with_gain(arrivals(each), each.trim))
+    flat_map_around(bus.buses, at, each => addition.with_gain(arrivals(each), each.trim))
+    prove identical(all, before + piece + after)
+    prove identical(piece[0], all[before.size])
+    if piece.size >= 2 { prove identical(piece[1], all[before.size + 1]) }
+  }
+}
+
+proof fn flat_map_around<T: Exact, U: Exact>(items: [T], at: Int, f: fn(T) -> List<U>) {
+  require 0 <= at < items.size
+  claim identical(
+    items.flat_map(f),
+    items[..at].flat_map(f) + f(items[at]) + items[at + 1..].flat_map(f),
+  )
+}
