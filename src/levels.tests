@@ -25,6 +25,14 @@ test "a group's name is matched whatever its case, or the spaces around it" {
   expect of_bus(bus([channel(0, "Flügel"), channel(0, "Flügel 2")])) == 301
 }
 
+// The proofs take a group whose key is empty to be no group at all.
+test "no character that's allowed as a name has an empty key" {
+  for code in 0..=0x10_ffff {
+    name = Name.of("{Char.of(u32(code)) else continue}") else continue
+    expect not unicode.name_key(name).is_empty()
+  }
+}
+
 test "a bus with nothing unmuted is silent, whatever its trim" {
   silent = bus([Channel { ..channel(0, "kick"), muted: true }], [bus([])], trim: 20_000)
   expect of_bus(silent) is none
@@ -50,4 +58,17 @@ fn expect_as_modeled(tree: Bus) {
 test "every bus is the model's level, to the nearest hundredth" (seed: u64) {
   var rng = random.new(seed)
   for spread in [0, 3, 600, 20_000] { expect_as_modeled(model.random_bus(edit rng, 3, spread)) }
+}
+
+test "the most channels that a show can have are the model's level too" (seed: u64) {
+  var rng = random.new(seed)
+  group_count = each(1, 40, 4_000)
+  channels = List.filled_by(4_000, _ => {
+    channel(
+      -rng.below(3_000),
+      if rng.below(4) > 0 { "group {rng.below(group_count)}" } else { none },
+    )
+  })
+
+  expect_as_modeled(bus(channels[..1_000], [bus(channels[1_000..], trim: 150)]))
 }

@@ -100,6 +100,13 @@ test "a show has at most 4,000 channels and 1,000 buses, which are at most 16 de
   })
 }
 
+test "a show of over 2 MB is refused" with scenarios {
+  with_server(() => {
+    expect post(festival.pad_end(2_000_000)).status() == 201
+    expect post(festival.pad_end(2_100_000)).status() == 413
+  })
+}
+
 const club = `{"name":"Club","clip_point":1800,"master":{"name":"Mix"}}`
 
 fn get(path: Str) -> Reply { anonymous().get(path) }
