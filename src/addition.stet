@@ -47,12 +47,6 @@ pub proof fn power_of_one_kind(sources: [Source], group: Text, reference: Int) {
   }
 
   if group.size > 0 {
-    sum_same(
-      sources,
-      source => if source.group == group { amplitude(source, reference) } else { 0 },
-      source => amplitude(source, reference),
-    )
-    prove group_amplitude(sources, group, reference) == total
     sum_scaled(
       sources,
       total,
@@ -70,6 +64,7 @@ pub proof fn powers_add(a: [Source], b: [Source], reference: Int) {
 
   claim power(a + b, reference) == power(a, reference) + power(b, reference)
 
+  // Neither list changes the share of a source in the other.
   prove every x in a { share(x, a + b, reference) == share(x, a, reference) } by {
     absent_group_is_silent(b, x.group, reference)
   }
@@ -77,22 +72,13 @@ pub proof fn powers_add(a: [Source], b: [Source], reference: Int) {
   prove every y in b { share(y, a + b, reference) == share(y, b, reference) } by {
     absent_group_is_silent(a, y.group, reference)
   }
-
-  sum_same(a, x => share(x, a + b, reference), x => share(x, a, reference))
-  sum_same(b, x => share(x, a + b, reference), x => share(x, b, reference))
-  sum_join(a, b, x => share(x, a + b, reference))
 }
 
 pub proof fn power_ignores_order(a: [Source], b: [Source], reference: Int) {
   require is_permutation(a, b)
   claim power(a, reference) == power(b, reference)
 
-  prove every x in a { share(x, a, reference) == share(x, b, reference) } by {
-    prove group_amplitude(a, x.group, reference) == group_amplitude(b, x.group, reference)
-  }
-
-  sum_same(a, x => share(x, a, reference), x => share(x, b, reference))
-  permutation_sum(a, b, x => share(x, b, reference))
+  prove every x in a { share(x, a, reference) == share(x, b, reference) }
 }
 
 pub spec fn are_correlated(a: Source, b: Source) -> Bool { a.group.size > 0 and a.group == b.group }
@@ -106,9 +92,6 @@ pub proof fn one_source_keeps_its_level(sources: [Source], level: Int) {
   require sources.size == 1
   require decibels.rounds_to(power(sources, sources[0].level), level - sources[0].level)
   claim level == sources[0].level
-
-  prove decibels.amplitude_at(0) == decibels.unit
-  prove power(sources, sources[0].level) == decibels.unit * decibels.unit
 
   decibels.rise_is_unique(decibels.unit * decibels.unit, 0, level - sources[0].level)
 }

@@ -73,6 +73,7 @@ pub fn rise_of(power: i128) -> Rise {
 
   var low = 0, high = max_rise
   while low < high {
+    // The answer is from `low` to `high`.
     invariant 0 <= low <= high <= max_rise and power < power_beyond(high)
     invariant low == 0 or power >= power_beyond(low - 1)
 
@@ -118,8 +119,6 @@ proof fn next_threshold_is_higher(rise: Int) {
     prove mantissas[at] < mantissas[at + 1]
     prove mantissas[at + 1] < mantissas[at + 2]
   }
-
-  prove power_beyond(rise) <= power_beyond(rise + 1) by { cases (2 * rise + 1) / decade }
 }
 
 // Twice the amplitude is 6.02 dB more, and twice the power is 3.01 dB more.

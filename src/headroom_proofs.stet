@@ -10,7 +10,6 @@ proof fn each_bus_has_one_place(bus: Bus, above: [Text]) {
   }
 
   size_of_flat_map(bus.buses, inner => places(inner, path))
-  sum_same(bus.buses, inner => places(inner, path).size, inner => rig.buses_in(inner))
 }
 
 proof fn size_of_flat_map<T: Exact, U: Exact>(items: [T], f: fn(T) -> List<U>) {

@@ -83,7 +83,7 @@ proof fn permutation_filter_map<T: Exact, U: Exact>(a: [T], b: [T], f: fn(T) -> 
     a.filter_map(f).count_of(value) == b.filter_map(f).count_of(value)
   } by {
     count_filter_map(a, f, value)
-    count_filter_map(b, f, value)
+    count_filter_map(b, f, value)  // The same goes for both lists.
   }
 }
 
@@ -133,15 +133,8 @@ proof fn mix_is_the_sum(inputs: [Feed], trim: Int, sources: [Source], levels: [I
     }
   }
 
-  prove is_permutation(
-    addition.with_gain(mixing.sources_in(inputs), trim),
-    addition.with_gain(sources, trim),
-  )
-
   if inputs.map(input => input.level).max() is some(loudest) {
     addition.power_ignores_order(mixing.sources_in(inputs), sources, loudest)
-    prove mixing.is_loudest(loudest, inputs)
-    prove inputs[0].sources().size > 0
   }
 }
 
@@ -163,11 +156,6 @@ proof fn inputs_carry_the_arrivals(bus: Bus, inputs: [Feed]) {
 
   own_inputs(bus.channels)
   inner_inputs(bus.buses)
-  flat_map_join(
-    bus.channels.filter_map(channel_output),
-    inner_outputs(bus).filter_map(feed => feed),
-    input => input.sources(),
-  )
 }
 
 proof fn inputs_have_their_levels(bus: Bus, inputs: [Feed]) {
@@ -244,8 +232,6 @@ proof fn few_channels(bus: Bus) {
       part_of_few(bus, inner)
     }
 
-    prove every channel in unmuted(bus.channels) { source_of(channel).level == sources[0].level }
-    prove every input in input_levels(bus) { input == sources[0].level or input == sum }
     prove every input in input_levels(bus) {
       if decibels.rounds_to(addition.power(sources, input), level - bus.trim - input) {
         level - bus.trim == sum

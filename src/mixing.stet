@@ -76,6 +76,8 @@ fn run_power(run: [Signal], reference: Int) -> i128 {
   var amplitudes = i128(0), powers = i128(0)
   for at, signal in run {
     invariant 0 <= amplitudes <= at * unit and 0 <= powers <= at * unit * unit
+
+    // The two totals are those of `addition.power_of_one_kind`, so far.
     invariant amplitudes
       == as_sources(run)[..at].sum(source => addition.amplitude(source, reference))
     invariant powers == as_sources(run)[..at]

@@ -32,10 +32,8 @@ proof fn power_by_runs(signals: [Signal], reference: Int) {
     spec first = signals[..end]
     spec rest = signals[end..]
     prove identical(runs, [first] + rest.chunks_by(signal => signal.group))
-    prove every signal in first { signal.group == signals[0].group }
     prove end == signals.size or signals[end].group != signals[0].group
     prove every signal in rest { signal.group != signals[0].group }
-    prove identical(as_sources(signals), as_sources(first) + as_sources(rest))
     addition.powers_add(as_sources(first), as_sources(rest), reference)
     power_by_runs(rest, reference)
   }
@@ -50,7 +48,6 @@ proof fn same_sources(signals: [Signal], inputs: [Feed], trim: Int) {
   )
 
   sources_by_input(inputs)
-  prove is_permutation(as_sources(signals), sources_in(inputs))
 }
 
 proof fn sources_by_input(inputs: [Feed]) {
