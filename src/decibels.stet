@@ -1,5 +1,6 @@
 // Converts between hundredths of a decibel and linear amplitudes or powers, in fixed point. There
 // are no floats, so a sum is exact whatever its order, and is the same on every machine.
+part decibels_proofs
 
 // The amplitude of a signal at the reference level.
 pub const unit = 1_000_000_000_000_000
@@ -97,28 +98,6 @@ pub proof fn rise_is_unique(power: Int, a: Int, b: Int) {
 
   if a < b { thresholds_grow(a, b - 1) }
   if b < a { thresholds_grow(b, a - 1) }
-}
-
-proof fn thresholds_grow(low: Int, high: Int) {
-  require 0 <= low <= high <= max_rise
-  decreases high
-  claim power_beyond(low) <= power_beyond(high)
-
-  if low < high {
-    thresholds_grow(low, high - 1)
-    next_threshold_is_higher(high - 1)
-  }
-}
-
-proof fn next_threshold_is_higher(rise: Int) {
-  require 0 <= rise < max_rise
-  claim power_beyond(rise) <= power_beyond(rise + 1)
-
-  spec at = (2 * rise + 1) % decade
-  if at + 2 < decade {
-    prove mantissas[at] < mantissas[at + 1]
-    prove mantissas[at + 1] < mantissas[at + 2]
-  }
 }
 
 // Twice the amplitude is 6.02 dB more, and twice the power is 3.01 dB more.
