@@ -13,7 +13,8 @@
 3. A muted channel changes no bus above it.
 4. Reordering a bus's inputs never changes its level.
 5. A bus that will clip is never shown as safe, on the page or on the sheet.
-6. A show that I was told is saved is still there after a crash, just as I saved it.
+6. A show that I was told is saved is still there after a crash, just as I saved it. So is a replacement, and a deleted show stays deleted.
+7. A show that's within the limits gets its report, unless the server is too busy.
 
 ## Other rules
 - A bus's level is rounded once, to the nearest hundredth, from the channels below it. So adding up the rounded levels of its inputs by hand can give an answer that's 0.01 dB off.
@@ -24,5 +25,6 @@
 - Buses and channels may share names. The sheet tells buses apart by what they feed into, nearest first.
 - A peak, a fader, a trim or a clip point is from -200.00 to 200.00 dB. A name isn't blank, and has at most 80 characters.
 - A show has at most 4,000 channels and 1,000 buses, which are at most 16 deep, counting the master. A show that breaks one of these limits, or has an unknown field, gets 400. One over 2 MB gets 413.
+- The largest shows can take seconds to report if their groups have long names that aren't ASCII. If too many such reports are under way, the next gets 429.
 - The server keeps at most 10,000 shows. Saving another gets 409.
 - PUT replaces the whole show. If two people edit one, the later save wins.

@@ -41,17 +41,26 @@ In JSON, every level is in whole hundredths of a decibel, so -600 is -6.00 dB. `
 
 ## What's proved
 
-These hold for every tree of buses whose levels get worked out. That the work never stops with a panic is only tested, up to the largest show.
+These hold for every show that's within the limits in NOTES.md.
 
+- A bus's level is the sum of the unmuted channels that reach it, after their faders and every trim on the way, rounded once. A group adds as amplitudes, and the rest as power. A bus is silent exactly when no such channel reaches it. The sum is in fixed point, and it's only tested that its table of decibels is accurate.
+- If just two unmuted channels reach a bus, at the same level, they rise by 6.02 dB if they're in one group and by 3.01 dB if they aren't, whichever buses they came through. A channel by itself keeps its level, apart from the trims.
 - A bus is never quieter than any unmuted channel or any bus that feeds it, after its trim.
 - Adding, removing or changing a muted channel changes the level of no bus.
 - Reordering a bus's channels, or the buses that feed it, changes neither its level nor that of any bus above it.
-- A bus's headroom is the clip point minus its level, and its status is `clips` exactly when none is left. Putting those on the page, the sheet and the JSON is only tested.
+- The table behind the page, the sheet and the JSON has each bus once, with that bus's own level. Its headroom is the show's clip point minus that level, and its status is `clips` exactly when none is left.
+- The verdict that the page is given names exactly the buses that clip. If none does, it has the least headroom of any bus, or says that all are silent.
+- Working out the page, the sheet and the JSON's report always ends, and never panics. That leaves out running out of stack, memory or time, and the routes that fetch the show and send the reply.
+
+The proofs stop at the table and the verdict, so writing those out as HTML, CSV and JSON is only tested. So is which group names count as the same.
 
 ## What's only tested
 
-- Two equal copies rise by 6.02 dB, and two equal independent channels by 3.01 dB. That's tried at every level that a channel can have.
-- Each bus's level is right to the nearest hundredth. That's compared with a floating-point model, on random trees.
-- A saved show outlasts crashes, power failures and a full disk, and a retry with the same `idempotency-key` header doesn't save it twice.
+- The page, the sheet and the JSON say the right thing of every bus, so one that will clip is never shown as safe. They're compared with a floating-point model, through the server, on random shows up to 16 deep.
+- Each bus's level is right to the nearest hundredth. The table of decibels is checked at every entry, and levels are compared with that model, with up to 4,000 channels.
+- Saving, replacing or deleting a show is all or nothing, and once it's acknowledged it outlasts crashes, power failures and a full disk. A retry with the same `idempotency-key` header doesn't save a show twice.
+- The largest show gets its reports from the built server, even if they take longer than a request's usual limit on CPU time.
 
-The ranges and sizes in NOTES.md are checked whenever a show is saved.
+## What's checked as it runs
+
+The ranges and sizes in NOTES.md, and the limit of 10,000 shows, are checked whenever a show is saved.
