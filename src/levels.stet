@@ -79,7 +79,20 @@ fn bus_output(bus: Bus) -> Feed? {
   // A channel is within 400 dB of zero, and a bus moves it by at most 80 dB and its trim.
   claim stays_within(result, 40_000 + 28_000 * rig.buses_in(bus))
 
-  mix_bus(bus.channels, bus.buses.map(bus_output), bus.trim)
+  // The inner buses are smaller than this one, so their feeds leave room for its own work.
+  proof rig.inner_buses_are_within_limits(bus)
+  inner = bus.buses.map(bus_output)
+  proof {
+    // These save the prover a long search.
+    prove every feed in inner {
+      stays_within(feed, 40_000 + 28_000 * (rig.buses_in(bus) - 1))
+    }
+
+    sum_le(bus.buses, each => signals_in(output_of(each)), each => rig.channels_in(each))
+    prove inner.sum(feed => signals_in(feed)) <= bus.buses.sum(each => rig.channels_in(each))
+  }
+
+  mix_bus(bus.channels, inner, bus.trim)
 }
 
 // A bus is never quieter than any unmuted channel or any bus that feeds it, after its trim.
