@@ -37,6 +37,25 @@ fn check(holds: Bool, what: Str) {
   if not holds { panic("wrong: {what}") }
 }
 
+// Returns how long the sheet takes if 4,000 channels go through this many buses. Their group's name
+// is slow to match, so that a repeat of that work stands out. It's the best of five tries, since
+// the machine may be busy.
+fn sheet_time(api: web.Client, depth: Int) -> Duration {
+  channel = Channel { name: "Mic", peak: 0, group: "ᾂ".repeat(80) }
+  var master = Bus { name: "Bus", channels: List.filled(4_000, channel) }
+  for _ in 1..depth { master = Bus { name: "Bus", buses: [master] } }
+  id = api.post_json<Saved>("/shows", json.encode_deep(Show { name: "Gig", master })).id
+
+  var best = 1h
+  for _ in 0..5 {
+    began = Clock.monotonic()
+    _ = api.get("/shows/{id}/headroom.csv")
+    best = min(best, Clock.monotonic() - began)
+  }
+
+  best
+}
+
 fn main() {
   api = web.Client { site: web.site(settings.url("URL") else panic("URL isn't set")) }
   show = largest_show()
@@ -56,6 +75,9 @@ fn main() {
 
   sheet = api.get("/shows/{id}/headroom.csv").body
   check(sheet.split('\n').count() == 1_002 and sheet.contains("-3672.04"), "the sheet")
+
+  (flat, deep) = (sheet_time(api, 1), sheet_time(api, 16))
+  check(deep < flat * 4, "a sheet takes {deep} through 16 buses, and {flat} through one")
 
   check(exec.stop(second_run, :term, 10s) is :exited(0), "how the server stopped")
 }
