@@ -2,6 +2,7 @@
 part headroom_proofs
 
 import ./levels
+import ./mixing
 import ./rig { Bus, Channel, Setting, Show, is_within_limits }
 
 pub table Status | label: Str {
@@ -82,6 +83,9 @@ pub fn rows(show: Show) -> List<Row> {
   claim terminates
   claim is_table_of(result, show)
   claim result.size == rig.buses_in(show.master) by { each_bus_has_one_place(show.master, []) }
+
+  // A bus isn't mixed again for each one above it, which would make a deep show slow.
+  claim mixing.mix.calls.size <= rig.buses_in(show.master)
 
   rows_from(show.master, [], show.clip_point)
 }
