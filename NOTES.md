@@ -25,6 +25,5 @@
 - Buses and channels may share names. The sheet tells buses apart by what they feed into, nearest first.
 - A peak, a fader, a trim or a clip point is from -200.00 to 200.00 dB. A name isn't blank, and has at most 80 characters.
 - A show has at most 4,000 channels and 1,000 buses, which are at most 16 deep, counting the master. A show that breaks one of these limits, or has an unknown field, gets 400. One over 2 MB gets 413.
-- The largest shows can take seconds to report if their groups have long names that aren't ASCII. If too many such reports are under way, the next gets 429.
 - The server keeps at most 10,000 shows. Saving another gets 409.
 - PUT replaces the whole show. If two people edit one, the later save wins.

@@ -1,9 +1,9 @@
 // How far each bus of a show is below the clip point, in hundredths of a decibel.
 part headroom_proofs
 
-import ./levels
+import ./levels { Levels }
 import ./mixing
-import ./rig { Bus, Channel, Setting, Show, is_within_limits }
+import ./rig { Bus, Channel, Setting, Show }
 
 pub table Status | label: Str {
   silent         | "Silent"
@@ -24,18 +24,19 @@ spec fn is_reading_of(reading: Reading, bus: Bus, clip_point: Int) -> Bool {
   }
 }
 
-fn reading_of(bus: Bus, clip_point: Setting) -> Reading {
-  proved require is_within_limits(bus)
-  claim is_reading_of(result, bus, clip_point)
+// Only the claims read the bus.
+fn reading_of(found: Levels, _bus: Bus, clip_point: Setting) -> Reading {
+  proved require levels.are_levels_of(found, _bus)
+  claim is_reading_of(result, _bus, clip_point)
 
   // A channel that's enough to clip the bus by itself is never hidden by the other inputs.
-  claim every channel in bus.channels {
-    if not channel.muted and channel.peak + channel.fader + bus.trim >= clip_point {
+  claim every channel in _bus.channels {
+    if not channel.muted and channel.peak + channel.fader + _bus.trim >= clip_point {
       result.status == :clips
     }
   }
 
-  level = levels.of_bus(bus) else return Reading { level: none, headroom: none, status: :silent }
+  level = found.level else return Reading { level: none, headroom: none, status: :silent }
 
   // A level that rounds to the clip point may really be just over it, so that counts as clipping.
   headroom = clip_point - level
@@ -87,16 +88,15 @@ pub fn rows(show: Show) -> List<Row> {
   // A bus isn't mixed again for each one above it, which would make a deep show slow.
   claim mixing.mix.calls.size <= rig.buses_in(show.master)
 
-  rows_from(show.master, [], show.clip_point)
+  rows_from(show.master, levels.of_bus(show.master), [], show.clip_point)
 }
 
-fn rows_from(bus: Bus, above: [Text], clip_point: Setting) -> List<Row> {
-  proved require is_within_limits(bus)
+fn rows_from(bus: Bus, mixed: Levels, above: [Text], clip_point: Setting) -> List<Row> {
+  proved require levels.are_levels_of(mixed, bus)
   claim never panics except ["deep recursion"]
   claim are_rows_of(result, places(bus, above), clip_point)
 
-  proof rig.inner_buses_are_within_limits(bus)
-  reading = reading_of(bus, clip_point)
+  reading = reading_of(mixed, bus, clip_point)
   path = above + [bus.name]
   var found: List<Row> = [
     Row { name: bus.name, above, trim: bus.trim, channels: bus.channels, reading },
@@ -107,7 +107,7 @@ fn rows_from(bus: Bus, above: [Text], clip_point: Setting) -> List<Row> {
 
     invariant are_rows_of(found, done, clip_point)
 
-    found.append(rows_from(inner, path, clip_point))
+    found.append(rows_from(inner, mixed.inner[at], path, clip_point))
   }
 
   found

@@ -2,10 +2,14 @@ fn bus_at(peak: Setting) -> Bus {
   Bus { name: "Bus", channels: [Channel { name: "Mic", peak }] }
 }
 
+fn reading_for(bus: Bus, clip_point: Setting) -> Reading {
+  reading_of(levels.of_bus(bus), bus, clip_point)
+}
+
 test "a bus clips once it reaches the clip point" {
-  expect reading_of(bus_at(1_799), 1_800) == Reading { level: 1_799, headroom: 1, status: :ok }
-  expect reading_of(bus_at(1_800), 1_800) == Reading { level: 1_800, headroom: 0, status: :clips }
-  expect reading_of(bus_at(1_801), 1_800) == Reading { level: 1_801, headroom: -1, status: :clips }
+  expect reading_for(bus_at(1_799), 1_800) == Reading { level: 1_799, headroom: 1, status: :ok }
+  expect reading_for(bus_at(1_800), 1_800) == Reading { level: 1_800, headroom: 0, status: :clips }
+  expect reading_for(bus_at(1_801), 1_800) == Reading { level: 1_801, headroom: -1, status: :clips }
 }
 
 test "a bus that's over by too little to show still clips" {
@@ -14,7 +18,7 @@ test "a bus that's over by too little to show still clips" {
     Channel { name: "Lead", peak: 0 },
     Channel { name: "Hiss", peak: -3_000 },
   ]
-  expect reading_of(Bus { name: "Bus", channels }, 0)
+  expect reading_for(Bus { name: "Bus", channels }, 0)
     == Reading { level: 0, headroom: 0, status: :clips }
 }
 

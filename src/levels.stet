@@ -15,20 +15,34 @@ pub fn of_channel(channel: Channel) -> Int? {
   channel_output(channel)?.level
 }
 
-// Returns the bus's level after its trim, or none if no unmuted channel reaches it.
-pub fn of_bus(bus: Bus) -> Int? {
+// A bus's level after its trim, or none if no unmuted channel reaches it. `inner` has the same for
+// each bus that feeds it.
+pub data Levels { level: Level?, inner: List<Levels> }
+
+pub type Level = Int where -(1 << 40) <= it <= 1 << 40
+
+// Returns the levels of the bus and of all those that feed it, at any depth.
+pub fn of_bus(bus: Bus) -> Levels {
   proved require is_within_limits(bus)
   claim never panics except ["deep recursion"]
-  claim result == level_of(bus)
-  claim if result is some(level) { -(1 << 40) <= level <= 1 << 40 }
+  claim are_levels_of(result, bus)
+  claim mixing.mix.calls.size <= rig.buses_in(bus)
 
-  bus_output(bus)?.level
+  bus_output(bus).levels
 }
 
-// This stands for `of_bus` in other modules' claims.
+// This stands for the level that `of_bus` gives the bus itself, in other modules' claims.
 pub spec fn level_of(bus: Bus) -> Int? {
   opaque
   output_of(bus)?.level
+}
+
+// True if every bus in the tree has its own level.
+pub spec fn are_levels_of(found: Levels, bus: Bus) -> Bool {
+  found.level == level_of(bus)
+    and is_mixable(bus)
+    and found.inner.size == bus.buses.size
+    and every at in 0..bus.buses.size { are_levels_of(found.inner[at], bus.buses[at]) }
 }
 
 fn channel_output(channel: Channel) -> Feed? {
@@ -70,18 +84,35 @@ fn mix_bus(channels: [Channel], inner: [Feed?], trim: Int) -> Feed? {
   mixing.mix(inputs_of(channels, inner), trim)
 }
 
-fn bus_output(bus: Bus) -> Feed? {
+// What a bus sends on, and the levels that were found on the way.
+data Output { feed: Feed?, levels: Levels }
+
+// A channel is within 400 dB of zero, and a bus moves it by at most 80 dB and its trim.
+spec fn is_output_of(output: Output, bus: Bus) -> Bool {
+  is_mixable(bus)
+    and identical(output.feed, output_of(bus))
+    and are_levels_of(output.levels, bus)
+    and signals_in(output.feed) <= rig.channels_in(bus)
+    and stays_within(output.feed, 40_000 + 28_000 * rig.buses_in(bus))
+}
+
+fn bus_output(bus: Bus) -> Output {
   proved require is_within_limits(bus)
   claim never panics except ["deep recursion"]
-  claim is_mixable(bus) and identical(result, output_of(bus))
-  claim signals_in(result) <= rig.channels_in(bus)
-
-  // A channel is within 400 dB of zero, and a bus moves it by at most 80 dB and its trim.
-  claim stays_within(result, 40_000 + 28_000 * rig.buses_in(bus))
+  claim is_output_of(result, bus)
+  claim mixing.mix.calls.size <= rig.buses_in(bus)
 
   // The inner buses are smaller than this one, so their feeds leave room for its own work.
   proof rig.inner_buses_are_within_limits(bus)
-  inner = bus.buses.map(bus_output)
+  var outputs = List<Output>()
+  for at, each in bus.buses {
+    invariant mixing.mix.calls.size <= bus.buses[..at].sum(done => rig.buses_in(done))
+    invariant outputs.size == at and every i in 0..at { is_output_of(outputs[i], bus.buses[i]) }
+
+    outputs.push(bus_output(each))
+  }
+
+  inner = outputs.map(output => output.feed)
   proof {
     // These save the prover a long search.
     prove every feed in inner {
@@ -92,7 +123,11 @@ fn bus_output(bus: Bus) -> Feed? {
     prove inner.sum(feed => signals_in(feed)) <= bus.buses.sum(each => rig.channels_in(each))
   }
 
-  mix_bus(bus.channels, inner, bus.trim)
+  sent = mix_bus(bus.channels, inner, bus.trim)
+  Output {
+    feed: sent,
+    levels: Levels { level: sent?.level, inner: outputs.map(output => output.levels) },
+  }
 }
 
 // A bus is never quieter than any unmuted channel or any bus that feeds it, after its trim.
@@ -101,18 +136,16 @@ pub proof fn never_below_an_input(bus: Bus) {
   claim if of_bus(bus) returns found {
     every channel in bus.channels {
       if not channel.muted {
-        found is some(level) and level >= channel.peak + channel.fader + bus.trim
+        found.level is some(level) and level >= channel.peak + channel.fader + bus.trim
       }
     }
   }
 
   claim if of_bus(bus) returns found {
     every inner in bus.buses {
-      if of_bus(inner) returns some(input) { found is some(level) and level >= input + bus.trim }
+      if level_of(inner) is some(input) { found.level is some(level) and level >= input + bus.trim }
     }
   }
-
-  rig.inner_buses_are_within_limits(bus)
 }
 
 spec fn unmuted(channels: [Channel]) -> [Channel] { channels.filter(channel => not channel.muted) }
@@ -131,9 +164,9 @@ spec fn is_same_mix(a: Bus, b: Bus) -> Bool {
 // Neither a muted channel nor the order of a bus's inputs changes that bus or any above it.
 pub proof fn muted_channels_and_order_are_ignored(a: Bus, b: Bus) {
   require is_within_limits(a), is_within_limits(b), is_same_mix(a, b)
-  claim if of_bus(a) returns first and of_bus(b) returns second { first == second }
+  claim if of_bus(a) returns first and of_bus(b) returns second { first.level == second.level }
 
-  if bus_output(a) returns _ and bus_output(b) returns _ { same_output(a, b) }
+  if is_mixable(a) and is_mixable(b) { same_output(a, b) }
 }
 
 // The `returns` only leaves out running out of memory.
@@ -170,12 +203,12 @@ spec fn is_sum_of(level: Int, sources: [Source], inputs: [Int]) -> Bool {
 // A bus's level is the sum of all the channels that reach it, rounded once, and then its trim.
 pub proof fn level_is_the_sum_of_its_channels(bus: Bus) {
   require is_within_limits(bus)
-  claim if of_bus(bus) returns found { (found is none) == (arrivals(bus).size == 0) }
-  claim if of_bus(bus) returns some(level) {
+  claim if of_bus(bus) returns found { (found.level is none) == (arrivals(bus).size == 0) }
+  claim if of_bus(bus) returns found and found.level is some(level) {
     is_sum_of(level - bus.trim, arrivals(bus), input_levels(bus))
   }
 
-  if bus_output(bus) returns _ { output_is_the_sum(bus) }
+  if is_mixable(bus) { output_is_the_sum(bus) }
 }
 
 // A channel by itself keeps its level. Two that reach a bus at one level rise by 6.02 dB if they're
@@ -185,15 +218,15 @@ pub proof fn equal_channels_rise(bus: Bus) {
 
   spec channels = arrivals(bus)
   claim if channels.size == 1 and of_bus(bus) returns found {
-    found is some(level) and level == channels[0].level + bus.trim
+    found.level is some(level) and level == channels[0].level + bus.trim
   }
 
   claim if channels.size == 2
       and channels[0].level == channels[1].level
       and of_bus(bus) returns found {
-    found is some(level)
+    found.level is some(level)
       and level == channels[0].level + addition.rise_of_pair(channels[0], channels[1]) + bus.trim
   }
 
-  if bus_output(bus) returns _ { few_channels(bus) }
+  if is_mixable(bus) { few_channels(bus) }
 }

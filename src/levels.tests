@@ -8,21 +8,23 @@ fn bus(take channels: List<Channel>, take buses: List<Bus> = [], trim: Setting =
   Bus { name: "Bus", trim, channels, buses }
 }
 
+fn top_level(tree: Bus) -> Int? { of_bus(tree).level }
+
 test "a fader and each trim above it are added to a peak" {
   vocal = Channel { name: "Vocal", peak: -1_000, fader: 250 }
-  expect of_bus(bus([], [bus([vocal], trim: -100)], trim: 30)) == -820
+  expect top_level(bus([], [bus([vocal], trim: -100)], trim: 30)) == -820
 }
 
 test "a group stays correlated when its channels go through different buses" {
   (dry, crushed) = (bus([channel(0, "kick")]), bus([channel(-600, "kick")], trim: 600))
-  expect of_bus(bus([], [dry, crushed])) == 602
-  expect of_bus(bus([channel(0, "kick")], [bus([], [crushed])])) == 602
-  expect of_bus(bus([], [dry, bus([channel(0)])])) == 301
+  expect top_level(bus([], [dry, crushed])) == 602
+  expect top_level(bus([channel(0, "kick")], [bus([], [crushed])])) == 602
+  expect top_level(bus([], [dry, bus([channel(0)])])) == 301
 }
 
 test "a group's name is matched whatever its case, or the spaces around it" {
-  expect of_bus(bus([channel(0, "Flügel"), channel(0, " FLÜGEL ")])) == 602
-  expect of_bus(bus([channel(0, "Flügel"), channel(0, "Flügel 2")])) == 301
+  expect top_level(bus([channel(0, "Flügel"), channel(0, " FLÜGEL ")])) == 602
+  expect top_level(bus([channel(0, "Flügel"), channel(0, "Flügel 2")])) == 301
 }
 
 // The proofs take a group whose key is empty to be no group at all.
@@ -35,25 +37,27 @@ test "no character that's allowed as a name has an empty key" {
 
 test "a bus with nothing unmuted is silent, whatever its trim" {
   silent = bus([Channel { ..channel(0, "kick"), muted: true }], [bus([])], trim: 20_000)
-  expect of_bus(silent) is none
-  expect of_bus(bus([channel(-900, "kick")], [silent])) == -900
+  expect top_level(silent) is none
+  expect top_level(bus([channel(-900, "kick")], [silent])) == -900
 }
 
 test "rounding doesn't build up through the tree" {
   // Each channel adds 0.0043 dB, so rounding at every bus would leave the level at 0.
   var tree = bus([channel(0)])
   for _ in 0..15 { tree = bus([channel(-3_000)], [tree]) }
-  expect of_bus(tree) == 6
+  expect top_level(tree) == 6
 }
 
-fn expect_as_modeled(tree: Bus) {
+fn expect_levels_as_modeled(found: Levels, tree: Bus) {
   match model.level(tree) {
-    some(exact) => expect (F64(try of_bus(tree)) - exact).abs() <= 0.500_001
-    none => expect of_bus(tree) is none
+    some(exact) => expect (F64(try found.level) - exact).abs() <= 0.500_001
+    none => expect found.level is none
   }
 
-  for inner in tree.buses { expect_as_modeled(inner) }
+  for at, inner in tree.buses { expect_levels_as_modeled(found.inner[at], inner) }
 }
+
+fn expect_as_modeled(tree: Bus) { expect_levels_as_modeled(of_bus(tree), tree) }
 
 test "every bus is the model's level, to the nearest hundredth" (seed: u64) {
   var rng = random.new(seed)

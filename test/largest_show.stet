@@ -12,8 +12,7 @@ data Report is Json { buses: List<BusReport> }
 fn long_name(number: Int) -> Name { "{number}".pad_start(80, 'x') }
 
 // It has 4,000 copies of one signal, which go through 16 of its 1,000 buses. Every name is as long
-// as it can be, and every gain as high. The group's name isn't ASCII, which makes it so slow to
-// match that a report goes past a request's usual limit on CPU time.
+// as it can be, and every gain as high. The group's name isn't ASCII, so it's slow to match.
 fn largest_show() -> Show {
   channels = List.filled_by(4_000, at => {
     Channel { name: long_name(at), peak: 20_000, fader: 20_000, group: "É".repeat(80) }
