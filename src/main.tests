@@ -370,6 +370,25 @@ test "every bus is judged against the show's clip point, and each that clips is 
   })
 }
 
+// A browser shows the first three pairs alike. The others differ only in case, in Turkish.
+test "a group's name can be typed two ways without hiding a bus that clips" with scenarios {
+  (first, second) = each(
+    ("kick drum", "kick  drum"),
+    ("kick drum", "kick\u{a0}drum"),
+    ("kick", "kick\u{200b}"),
+    ("Işık", "IŞIK"),
+    ("ipek", "İPEK"),
+  )
+
+  with_server(() => {
+    channels =
+      [first, second].map(group => "\{\"name\":\"Mic\",\"peak\":-500,\"group\":\"{group}\"}")
+    path = "/shows/{post_channel(channels.join(",")).text_at("id")}"
+    expect sheet_rows(get("{path}/headroom.csv"))[1] == "Mix||0.00|1.02|0.00|-1.02|CLIPS"
+    expect get("{path}/headroom").contains("1 bus will clip: Mix.")
+  })
+}
+
 fn in_decibels(hundredths: Int?, if_silent: Str = "") -> Text {
   (F64(hundredths else return if_silent) / 100.0).to_fixed(2)
 }
