@@ -27,6 +27,60 @@ test "a group's name is matched whatever its case, or the spaces around it" {
   expect top_level(bus([channel(0, "Flügel"), channel(0, "Flügel 2")])) == 301
 }
 
+fn pair_level(first: Name, second: Name) -> Int? {
+  top_level(bus([channel(0, first)], [bus([channel(0, second)])]))
+}
+
+test "no blank, invisible character or change of case splits a group" {
+  for code in 0..=0x10_ffff {
+    char = Char.of(u32(code)) else continue
+    if char.is_space() {
+      expect pair_level("a b", "{char}a{char}{char}b{char}") == 602
+    }
+
+    if unicode.is_default_ignorable(char) {
+      expect pair_level("ab c", "{char} a{char}b {char} c") == 602
+      expect pair_level("{char}", "{char}") == 602
+    }
+
+    if unicode.is_lower(char) { expect pair_level("{char}", unicode.upper("{char}")) == 602 }
+    if unicode.is_upper(char) { expect pair_level("{char}", unicode.lower("{char}")) == 602 }
+  }
+}
+
+// Each item lists the ways to type one word.
+const spellings: List<List<Text>> = [
+  ["kick", "KICK", "KİCK", "Ki\u{ad}ck", "\u{feff}kick"],
+  ["ışık", "Işık", "IŞIK", "IS\u{327}IK"],
+  ["flügel", "FLÜGEL", "Flu\u{308}gel"],
+  ["flugel", "Flugel\u{200b}"],
+  ["1"],
+  ["11"],
+]
+
+const gaps: List<Text> = [" ", "  ", "\t", "\u{a0}", "\u{3000}", " \u{200b} "]
+
+fn typed(edit rng: random.Rng, words: [Int]) -> Name {
+  var name = ""
+  for word in words {
+    name.add(spellings[word][rng.below(spellings[word].size)])
+    name.add(gaps[rng.below(gaps.size)])
+  }
+
+  name
+}
+
+test "two groups are the same exactly when they have the same words, however they're typed" (
+  seed: u64,
+) {
+  var rng = random.new(seed)
+  first = List.filled_by(1 + rng.below(3), _ => rng.below(spellings.size))
+  second = List.filled_by(1 + rng.below(3), _ => rng.below(spellings.size))
+  expect pair_level(typed(edit rng, first), typed(edit rng, first)) == 602
+  expect pair_level(typed(edit rng, first), typed(edit rng, second))
+    == if first == second { 602 } else { 301 }
+}
+
 // The proofs take a group whose key is empty to be no group at all.
 test "no character that's allowed as a name has an empty key" {
   for code in 0..=0x10_ffff {
