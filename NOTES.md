@@ -21,7 +21,7 @@
 - A bus that clips passes its whole level on, as if it hadn't been cut off.
 - A bus that no unmuted channel reaches is silent. It has no level or headroom: null in JSON, a dash on the page and an empty cell in the sheet.
 - Only buses are marked as clipping. A channel over the clip point isn't.
-- A group's name is matched whatever its case, or the spaces around it, throughout the show.
+- A group's name is matched throughout the show, whatever its case, the spaces around it, the width of the gaps between its words, or any invisible characters. The Turkish ı and İ match i.
 - Buses and channels may share names. The sheet tells buses apart by what they feed into, nearest first.
 - A peak, a fader, a trim or a clip point is from -200.00 to 200.00 dB. A name isn't blank, and has at most 80 characters.
 - A show has at most 4,000 channels and 1,000 buses, which are at most 16 deep, counting the master. A show that breaks one of these limits, or has an unknown field, gets 400. One over 2 MB gets 413.

@@ -58,6 +58,7 @@ The proofs stop at the table and the verdict, so writing those out as HTML, CSV 
 
 - The page, the sheet and the JSON say the right thing of every bus, so one that will clip is never shown as safe. They're compared with a floating-point model, through the server, on random shows up to 16 deep.
 - Each bus's level is right to the nearest hundredth. The table of decibels is checked at every entry, and levels are compared with that model, with up to 4,000 channels.
+- Group names match whatever their case, blanks or invisible characters. That's tried with each such character in Unicode, and on random spellings.
 - Saving, replacing or deleting a show is all or nothing, and once it's acknowledged it outlasts crashes, power failures and a full disk. A retry with the same `idempotency-key` header doesn't save a show twice.
 - The largest show gets its reports from the built server, and a deep show's take about as long as a flat one's.
 

@@ -1,9 +1,9 @@
 // Works out the level of any channel or bus in a rig, in hundredths of a decibel.
 part levels_proofs
 
-import unicode
 import ./addition { Source }
 import ./decibels
+import ./groups
 import ./mixing { Feed }
 import ./rig { Bus, Channel, is_within_limits }
 
@@ -47,9 +47,7 @@ pub spec fn are_levels_of(found: Levels, bus: Bus) -> Bool {
 
 fn channel_output(channel: Channel) -> Feed? {
   if channel.muted { return none }
-
-  // If "Kick" and "kick " were different groups, a slip in typing would hide up to 3.01 dB.
-  group = unicode.name_key(channel.group else "")
+  group: Text = if channel.group is some(name) { groups.key(name) } else { "" }
   Feed.of_channel(group, channel.peak + channel.fader)
 }
 
@@ -172,8 +170,8 @@ pub proof fn muted_channels_and_order_are_ignored(a: Bus, b: Bus) {
 // The `returns` only leaves out running out of memory.
 spec fn group_of(channel: Channel) -> Text {
   name = channel.group else return ""
-  if not unicode.name_key(name) returns _ { return "" }
-  unicode.name_key(name)
+  if not groups.key(name) returns _ { return "" }
+  groups.key(name)
 }
 
 spec fn source_of(channel: Channel) -> Source {

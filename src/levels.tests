@@ -1,4 +1,5 @@
 import random
+import unicode
 import ./model
 import ./rig { Name, Setting }
 
@@ -79,14 +80,6 @@ test "two groups are the same exactly when they have the same words, however the
   expect pair_level(typed(edit rng, first), typed(edit rng, first)) == 602
   expect pair_level(typed(edit rng, first), typed(edit rng, second))
     == if first == second { 602 } else { 301 }
-}
-
-// The proofs take a group whose key is empty to be no group at all.
-test "no character that's allowed as a name has an empty key" {
-  for code in 0..=0x10_ffff {
-    name = Name.of("{Char.of(u32(code)) else continue}") else continue
-    expect not unicode.name_key(name).is_empty()
-  }
 }
 
 test "a bus with nothing unmuted is silent, whatever its trim" {

@@ -1,0 +1,22 @@
+// Decides which group names are the same. Splitting a group by mistake makes a bus read too low,
+// and joining two only makes it read high, so this leans toward joining.
+import unicode
+
+// Returns a key that ignores case, the width of the blanks between words, and invisible characters.
+pub fn key(name: Str) -> Text {
+  // An empty key would mean that the channel has no group.
+  claim not result.is_empty()
+
+  // In Turkish, I is the capital of ı, and İ is that of i. So all four have to match.
+  folded = unicode.name_key(name).replace("ı", "i").replace("i\u{307}", "i")
+  "group " + unicode.words(visible(folded)).join(" ")
+}
+
+fn visible(text: Str) -> Text {
+  var kept = ""
+  for char in text.chars {
+    if not unicode.is_default_ignorable(char) { kept.push_char(char) }
+  }
+
+  kept
+}
