@@ -7,7 +7,7 @@ An HTTP service that tells a live sound engineer which buses of a show will clip
     stet build
     tmp/main
 
-It listens on http://127.0.0.1:8080 and keeps its data in data/. Set `HOST`, `PORT` or `DATA` to change those. **Nobody signs in, so anyone who can reach it can read and change every show.**
+It listens on http://127.0.0.1:8080 and keeps its data in data/. Set `HOST`, `PORT` or `DATA` to change those. If other machines can reach it, set `HOSTS` to its names, so that another site's page can't call it through a visitor's browser. **Nobody signs in, so anyone who can reach it can read and change every show.**
 
 Save a show, and then open http://127.0.0.1:8080 to see it:
 
@@ -43,7 +43,7 @@ In JSON, every level is in whole hundredths of a decibel, so -600 is -6.00 dB. `
 
 These hold for every show that's within the limits in NOTES.md.
 
-- A bus's level is the sum of the unmuted channels that reach it, after their faders and every trim on the way, rounded once. A group adds as amplitudes, and the rest as power. A bus is silent exactly when no such channel reaches it. The sum is in fixed point, and it's only tested that its table of decibels is accurate.
+- A bus's level is the sum of the unmuted channels that reach it, after their faders and every trim on the way, rounded once. A group adds as amplitudes, and the rest as power. A bus is silent exactly when no such channel reaches it. The sum is in fixed point, and it's only tested that converting to and from decibels is accurate.
 - If just two unmuted channels reach a bus, at the same level, they rise by 6.02 dB if they're in one group and by 3.01 dB if they aren't, whichever buses they came through. A channel by itself keeps its level, apart from the trims.
 - A bus is never quieter than any unmuted channel or any bus that feeds it, after its trim.
 - Adding, removing or changing a muted channel changes the level of no bus.
