@@ -173,20 +173,7 @@ proof fn own_inputs(channels: [Channel]) {
   claim identical(mixing.sources_in(feeds), unmuted(channels).map(channel => source_of(channel)))
   claim feeds.map(feed => feed.level) == unmuted(channels).map(channel => source_of(channel).level)
 
-  if channels.last() is some(last) {
-    own_inputs(channels[..channels.size - 1])
-    one_input(last)
-  }
-}
-
-proof fn one_input(channel: Channel) {
-  require channel_output(channel) returns _
-  claim match channel_output(channel) {
-    some(feed) => not channel.muted
-      and feed.level == source_of(channel).level
-      and identical(feed.sources(), [source_of(channel)])
-    none => channel.muted
-  }
+  if channels.last() is some(last) { own_inputs(channels[..channels.size - 1]) }
 }
 
 proof fn inner_inputs(buses: [Bus]) {
