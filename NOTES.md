@@ -8,9 +8,9 @@
 - **Should a channel over the clip point be marked?** Only buses are. A channel that peaks at 6 dB with its fader at -12 dB gets no warning.
 - **Does a group stay correlated across buses?** We say that it does. A kick on one bus and its double on another add as amplitudes where those buses meet, since treating them as independent would read up to 3.01 dB too low. So two bands that each have a group named "kick" read too high where they meet.
 - **Should a group with only one channel be marked?** It isn't. So a typo such as "kik", or a curly apostrophe for a straight one, splits a pair without warning, and its bus reads up to 3.01 dB too low.
-- **Should a number with a decimal point be refused?** `6.02` is, but `6.0` is read as 6 hundredths. An engineer who meant 6 dB gets 0.06 dB, and only the page shows that.
+- **Should a number with a decimal point be refused?** `6.02` is, but `6.0` is read as 6 hundredths. An engineer who meant 6 dB gets 0.06 dB, with no warning.
 - **Is 2 MB enough for a show?** Thousands of channels with very long names that aren't ASCII can pass it. Fetching a show fills in its defaults, so one that was just under may be too large to send back with PUT.
-- **Should the shows have a total size?** They have none, and they're all kept in memory, so 10,000 of the largest would take over 10 GB. Once memory is full, saving more gets 507 and the largest reports may get 503. Deleting still works.
+- **Should the shows have a total size?** They have none, and they're all kept in memory, so 10,000 of the largest would take over 10 GB. Once memory is full, saving more gets 507 and the largest reports may get 503, despite rule 7. Deleting still works.
 
 ## Rules that must always hold
 1. Two equal copies of a signal rise by 6.02 dB, and two equal independent channels by 3.01 dB.
