@@ -28,6 +28,8 @@ Drums clips by 1.02 dB, and Master has 1.19 dB of headroom.
 
 In JSON, every level is in whole hundredths of a decibel, so -600 is -6.00 dB. `fader`, `trim` and `clip_point` are 0 if you leave them out. Channels with the same `group` carry the same signal, and add as amplitudes wherever they meet. The rest add as power. A bus clips if its level, after its trim, reaches the clip point.
 
+**Only buses are marked, each after its trim.** An overload in a channel, or ahead of a bus's trim, isn't reported.
+
 | Route | What it does |
 |-|-|
 | `POST /shows` | Saves a show, and returns its `id` |
