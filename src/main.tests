@@ -155,6 +155,51 @@ test "a replacement that's refused leaves the show as it was" with scenarios {
   })
 }
 
+// Returns the show "Gig", whose master has these channels, and then any other fields in `more`.
+fn gig(channels: Str, more: Str = "") -> Text {
+  `{"name":"Gig","master":{"name":"Master","channels":[` + channels + "]" + more + "}}"
+}
+
+fn expect_field_refused(reply: Reply, field: Str) {
+  expect reply.status() == 400 and reply.text_at("field") == field
+}
+
+test "a fader with a decimal point is refused, and isn't taken for hundredths" with scenarios {
+  with_server(() => {
+    reply = post(gig(`{"name":"Vocal","peak":-300,"fader":6.0}`))
+    expect_field_refused(reply, "master.channels[0].fader")
+    expect get("/shows").int_at("shows.size") == 0
+
+    path = save(gig(`{"name":"Vocal","peak":-300,"fader":600}`))
+    expect get("{path}/headroom.json").json_at("buses.0")
+      == `{"name":"Master","above":[],"level":300,"headroom":-300,"status":"clips"}`
+  })
+}
+
+test "a clip point or a trim with a decimal point is refused" with scenarios {
+  with_server(() => {
+    reply = post(`{"name":"Gig","clip_point":18.0,"master":{"name":"Master"}}`)
+    expect_field_refused(reply, "clip_point")
+    expect_field_refused(
+      post(gig("", `,"buses":[{"name":"Band","trim":-0.0}]`)),
+      "master.buses[0].trim",
+    )
+  })
+}
+
+test "a name may hold a decimal point, but a replacement's peak may not" with scenarios {
+  with_server(() => {
+    show = `{"name":"Gig 2.0","master":{"name":"5.1 out","channels":[`
+      + `{"name":"Vox \"peak\": 6.0","peak":-600}]}}`
+    path = save(show)
+    expect get("{path}/headroom.json").int_at("buses.0.level") == -600
+
+    reply = anonymous().put(path, show.replace("-600", "-6.0"))
+    expect_field_refused(reply, "master.channels[0].peak")
+    expect get("{path}/headroom.json").int_at("buses.0.level") == -600
+  })
+}
+
 test "shows are listed newest first, a hundred at a time" with scenarios {
   with_server(() => {
     _ = save(festival)
