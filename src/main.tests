@@ -200,6 +200,59 @@ test "a name may hold a decimal point, but a replacement's peak may not" with sc
   })
 }
 
+// Lists the path of each number in a JSON value, in the order in which they're written.
+fn number_fields(node: json.Node, path: Str) -> List<Text> {
+  var found = List<Text>()
+  match node.value() {
+    :number(_) => found.push(path.trim_prefix("."))
+    :object(_) => for member in node.entries() {
+      found.append(number_fields(member.value, "{path}.{member.name}"))
+    }
+    :list(_) => for at, item in node.items().list() {
+      found.append(number_fields(item, "{path}[{at}]"))
+    }
+    else => {}
+  }
+
+  found
+}
+
+// Writes `fraction` after the number at this place in the list from `number_fields`. No name in
+// the show may have a colon.
+fn with_fraction(show: Str, place: Int, fraction: Str) -> Text {
+  var parts = show.split(':').map(part => "{part}")
+  at = List.filled_by(parts.size, i => i).filter(i => parts[i][0] is '-' | '0'..='9')[place]
+  end = parts[at].skip(1, digits)
+  parts[at].insert(end, fraction)
+  parts.join(":")
+}
+
+const digits = ascii_set("0123456789")
+
+test "no number in a show is saved if it has a decimal point, wherever it is" (seed: u64)
+    with scenarios {
+  with_server(() => {
+    var rng = random.new(seed)
+    show = json.encode_deep(model.random_show(edit rng, [0, 600, 20_000][rng.below(3)]))
+    fields = number_fields(json.parse(show).root(), "")
+    path = save(club)
+
+    // This draws a number of each kind, including any kind that's added to a show later.
+    places = List.filled_by(fields.size, place => place)
+    for _, alike in places.group_by(place => "{fields[place].cut_last('.').1 else fields[place]}") {
+      place = alike[rng.below(alike.size)]
+      for fraction in [".0", ".00", ".{rng.below(100)}", ".0e0"] {
+        mistyped = with_fraction(show, place, fraction)
+        expect_field_refused(post(mistyped), fields[place])
+        expect_field_refused(anonymous().put(path, mistyped), fields[place])
+      }
+    }
+
+    expect holds(path, club) and get("/shows").int_at("shows.size") == 1
+    expect anonymous().put(path, show).status() == 204 and holds(path, show)
+  })
+}
+
 test "shows are listed newest first, a hundred at a time" with scenarios {
   with_server(() => {
     _ = save(festival)
