@@ -26,7 +26,9 @@ Save a show, and then open http://127.0.0.1:8080 to see it:
 
 Drums clips by 1.02 dB, and Master has 1.19 dB of headroom.
 
-In JSON, every level is in whole hundredths of a decibel, so -600 is -6.00 dB. `fader`, `trim` and `clip_point` are 0 if you leave them out. Channels with the same `group` carry the same signal, and add as amplitudes wherever they meet. The rest add as power. A bus clips if its level, after its trim, reaches the clip point.
+In JSON, every level is in whole hundredths of a decibel, so -600 is -6.00 dB. A number with a decimal point, such as `6.0`, is refused. **A plain `6` is still 0.06 dB,** so write `600` for 6 dB.
+
+`fader`, `trim` and `clip_point` are 0 if you leave them out. Channels with the same `group` carry the same signal, and add as amplitudes wherever they meet. The rest add as power. A bus clips if its level, after its trim, reaches the clip point.
 
 **Only buses are marked, each after its trim.** An overload in a channel, or ahead of a bus's trim, isn't reported.
 
@@ -61,6 +63,7 @@ The proofs stop at the table and the verdict, so writing those out as HTML, CSV 
 - The page, the sheet and the JSON say the right thing of every bus, so one that will clip is never shown as safe. They're compared with a floating-point model, through the server, on random shows up to 16 deep.
 - Each bus's level is right to the nearest hundredth. The table of decibels is checked at every entry, and levels are compared with that model, with up to 4,000 channels.
 - Group names match whatever their case, blanks or invisible characters. That's tried with each such character in Unicode, and on random spellings.
+- A number with a decimal point is refused by POST and PUT, with its field, wherever it is in a random show.
 - Saving, replacing or deleting a show is all or nothing, and once it's acknowledged it outlasts crashes, power failures and a full disk. A retry with the same `idempotency-key` header doesn't save a show twice.
 - The largest show gets its reports from the built server, and a deep show's take about as long as a flat one's.
 

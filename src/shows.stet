@@ -1,7 +1,7 @@
 // The routes that save, list, fetch and remove shows.
 import error
 import json { Json }
-import server/http { Anyone, Created, NoLimit, Reply, Request, Response }
+import server/http { Anyone, Body, Created, NoLimit, Reply, Request, Response }
 import server/rules
 import server/verbs { Verbs }
 import ./rig { Show }
@@ -48,7 +48,17 @@ fn fetch(_: Anyone, request: Request, id: Str) -> Response {
   })
 }
 
-fn add(_: Anyone<NoLimit>, request: Request, show: Show) -> Response {
+// The server reads 6.0 as 6, which would turn a fader that's meant as 6 dB into 0.06 dB. The strict
+// reader refuses that. It runs second, so that other mistakes get the server's own answers.
+fn refuse_decimal_points(body: Body) {
+  // allow(mass-assignment): this copy of the show is thrown away.
+  _ = json.decode_strict<Show>(body.bytes) catch e {
+    fail e.copy_path_to(error.bad_request(e.reason_as_sentence()))
+  }
+}
+
+fn add(_: Anyone<NoLimit>, request: Request, show: Show, body: Body) -> Response {
+  refuse_decimal_points(body)
   database.write(request, rules.no_caller(), (state, tx) => {
     id = tx.new_id()
     state.shows.insert(id, show)
@@ -56,7 +66,8 @@ fn add(_: Anyone<NoLimit>, request: Request, show: Show) -> Response {
   })
 }
 
-fn replace_show(_: Anyone<NoLimit>, request: Request, id: Str, show: Show) -> Response {
+fn replace_show(_: Anyone<NoLimit>, request: Request, id: Str, show: Show, body: Body) -> Response {
+  refuse_decimal_points(body)
   database.write(request, rules.no_caller(), (state, _) => {
     if not state.shows.has(id) { fail error.not_found() }
     state.shows.put(id, show)
