@@ -20,3 +20,17 @@ fn visible(text: Str) -> Text {
 
   kept
 }
+
+// Returns the names that match no other, as they were typed and in the same order.
+pub fn lone(names: [Text]) -> List<Text> {
+  keys = names.map(name => key(name))
+  var counts = Map<Text, Int>()
+  for each in keys { counts.increment(each) }
+
+  var found = List<Text>()
+  for at, name in names {
+    if counts.get(keys[at]) == 1 { found.push(name) }
+  }
+
+  found
+}

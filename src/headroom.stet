@@ -1,6 +1,7 @@
 // How far each bus of a show is below the clip point, in hundredths of a decibel.
 part headroom_proofs
 
+import ./groups
 import ./levels { Levels }
 import ./mixing
 import ./rig { Bus, Channel, Setting, Show }
@@ -147,4 +148,10 @@ pub fn verdict(found: [Row], _show: Show) -> Verdict {
 
 fn clipping_name(row: Row) -> Text? {
   if row.reading.status is :clips { row.name } else { none }
+}
+
+// Returns the name of each group that only one channel has, muted or not, in the order of the rows.
+// Such a name may be misspelled, which would make a bus read too low.
+pub fn lone_groups(found: [Row]) -> List<Text> {
+  groups.lone(found.flat_map(row => row.channels.filter_map(channel => channel.group)))
 }

@@ -82,6 +82,13 @@ test "two groups are the same exactly when they have the same words, however the
     == if first == second { 602 } else { 301 }
 }
 
+test "two names are lone groups exactly when their channels don't add as one group" (seed: u64) {
+  var rng = random.new(seed)
+  names: List<Name> = List.filled_by(2, _ => typed(edit rng, [rng.below(spellings.size)]))
+  as_typed = names.map(name => "{name}")
+  expect groups.lone(as_typed) == if pair_level(names[0], names[1]) == 602 { [] } else { as_typed }
+}
+
 test "a bus with nothing unmuted is silent, whatever its trim" {
   silent = bus([Channel { ..channel(0, "kick"), muted: true }], [bus([])], trim: 20_000)
   expect top_level(silent) is none

@@ -484,6 +484,53 @@ test "a group's name can be typed two ways without hiding a bus that clips" with
     path = "/shows/{post_channel(channels.join(",")).text_at("id")}"
     expect sheet_rows(get("{path}/headroom.csv"))[1] == "Mix||0.00|1.02|0.00|-1.02|CLIPS"
     expect get("{path}/headroom").contains("1 bus will clip: Mix.")
+    expect get("{path}/headroom.json").json_at("lone_groups") == "[]"
+  })
+}
+
+const mistyped_kicks =
+  `{"name":"In","peak":-500,"group":"kick"},` + `{"name":"Out","peak":-500,"group":"kik"}`
+
+test "a mistyped group is named in the JSON, and changes no level, status or sheet" with scenarios {
+  with_server(() => {
+    path = save(gig(mistyped_kicks))
+    report = get("{path}/headroom.json")
+    expect report.json_at("lone_groups") == `["kick","kik"]`
+    expect report.int_at("buses.0.level") == -199 and report.text_at("buses.0.status") == "ok"
+    expect sheet_rows(get("{path}/headroom.csv"))[1..] == ["Master||0.00|-1.99|0.00|1.99|OK"]
+
+    expect anonymous().put(path, gig(mistyped_kicks.replace("kik", "Kick "))).status() == 204
+    mended = get("{path}/headroom.json")
+    expect mended.int_at("buses.0.level") == 102 and mended.json_at("lone_groups") == "[]"
+  })
+}
+
+test "a group isn't lone if its other channel is muted, or on another bus" with scenarios {
+  with_server(() => {
+    path = save(
+      gig(
+        `{"name":"Left","peak":-500,"group":"keys"}`,
+        `,"buses":[{"name":"Band","channels":[{"name":"Right","peak":0,"group":"KEYS","muted":true}]}]`,
+      )
+    )
+
+    report = get("{path}/headroom.json")
+    expect report.int_at("buses.0.level") == -500 and report.text_at("buses.1.status") == "silent"
+    expect report.json_at("lone_groups") == "[]"
+  })
+}
+
+test "lone groups are named as typed and in the page's order, even if they're muted"
+    with scenarios {
+  with_server(() => {
+    path = save(
+      gig(
+        `{"name":"Vocal","peak":-900},{"name":"Mic","peak":-900,"group":"Zither"}`,
+        `,"buses":[{"name":"Drums","channels":[{"name":"Mic","peak":0,"group":"Bell","muted":true}]}]`,
+      )
+    )
+
+    expect get("{path}/headroom.json").json_at("lone_groups") == `["Zither","Bell"]`
   })
 }
 
@@ -497,6 +544,7 @@ fn label_of(line: model.Line) -> Str {
 
 fn expect_json_as_modeled(report: Reply, show: Show, lines: [model.Line]) {
   expect report.int_at("clip_point") == show.clip_point
+  expect report.json_at("lone_groups") == json.encode(model.lone_groups(show))
   expect json.parse(report.body).at("buses").items().map(bus => "{bus.json()}")
     == lines.map(line => {
       json.object()

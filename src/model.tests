@@ -48,6 +48,20 @@ pub fn lines(show: Show) -> List<Line> {
   found
 }
 
+// Lists the groups that exactly one channel in the show has, in the page's order. Random shows type
+// each group's name in only one way.
+pub fn lone_groups(show: Show) -> List<Text> {
+  channels = lines(show).flat_map(line => line.bus.channels)
+  var found = List<Text>()
+  for channel in channels {
+    if channel.group is some(name) and channels.count(other => other.group == name) == 1 {
+      found.push(name)
+    }
+  }
+
+  found
+}
+
 fn random_setting(edit rng: random.Rng, spread: Int) -> Setting {
   rng.below(2 * spread + 1) - spread
 }
@@ -55,7 +69,15 @@ fn random_setting(edit rng: random.Rng, spread: Int) -> Setting {
 // There are few names, so that some are shared.
 fn random_name(edit rng: random.Rng, kind: Str) -> Name { "{kind} {rng.below(20)}" }
 
-// There are few groups, so that they often span buses.
+// Three groups are common, so that they often span buses. The rest often have just one channel.
+fn random_group(edit rng: random.Rng) -> Name? {
+  match rng.below(8) {
+    0..=3 => "group {rng.below(3)}"
+    4 => random_name(edit rng, "Rare")
+    else => none
+  }
+}
+
 pub fn random_bus(edit rng: random.Rng, depth: Int, spread: Int) -> Bus {
   var made = Bus { name: random_name(edit rng, "Bus"), trim: random_setting(edit rng, spread) }
   for _ in 0..rng.below(6) {
@@ -63,7 +85,7 @@ pub fn random_bus(edit rng: random.Rng, depth: Int, spread: Int) -> Bus {
       name: random_name(edit rng, "Mic"),
       peak: random_setting(edit rng, spread),
       fader: random_setting(edit rng, spread),
-      group: if rng.below(2) == 0 { "group {rng.below(3)}" } else { none },
+      group: random_group(edit rng),
       muted: rng.below(5) == 0,
     })
   }

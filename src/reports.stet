@@ -33,13 +33,14 @@ fn as_page(_: Anyone, request: Request, id: Str) -> Response {
 data BusReport { name: Text, above: List<Text>, level: Int?, headroom: Int?, status: Status }
 BusReport is Json { writes_null = true }
 
-data Report is Json { name: Text, clip_point: Int, buses: List<BusReport> }
+data Report is Json { name: Text, clip_point: Int, buses: List<BusReport>, lone_groups: List<Text> }
 
 fn report_of(show: Show) -> Report {
   claim never panics except ["deep recursion"]
   claim terminates
 
-  buses = headroom.rows(show).map(row => BusReport {
+  rows = headroom.rows(show)
+  buses = rows.map(row => BusReport {
     name: row.name,
     above: row.above,
     level: row.reading.level,
@@ -47,7 +48,12 @@ fn report_of(show: Show) -> Report {
     status: row.reading.status,
   })
 
-  Report { name: show.name, clip_point: show.clip_point, buses }
+  Report {
+    name: show.name,
+    clip_point: show.clip_point,
+    buses,
+    lone_groups: headroom.lone_groups(rows),
+  }
 }
 
 fn as_json(_: Anyone, request: Request, id: Str) -> Report {
