@@ -61,6 +61,7 @@ The proofs stop at the table and the verdict, so writing those out as HTML, CSV 
 ## What's only tested
 
 - The page, the sheet and the JSON say the right thing of every bus, so one that will clip is never shown as safe. They're compared with a floating-point model, through the server, on random shows up to 16 deep.
+- By the page's own style sheet, a bus that will clip has a red row and a red verdict, with no green in either. The tests work those colors out from the HTML and CSS, without a browser.
 - Each bus's level is right to the nearest hundredth. The table of decibels is checked at every entry, and levels are compared with that model, with up to 4,000 channels.
 - Group names match whatever their case, blanks or invisible characters. That's tried with each such character in Unicode, and on random spellings.
 - A number with a decimal point is refused by POST and PUT, with its field, wherever it is in a random show.

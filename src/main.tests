@@ -9,6 +9,7 @@ import server/fakes { FakeSignal }
 import server/scenarios { Reply, anonymous, power_loss, set_disk_fault, start }
 import ./model
 import ./rig { Show }
+import ./styles { Block, Look }
 
 fn with_server(scenario: fn()) { scenarios.run(main, scenario) }
 
@@ -450,6 +451,36 @@ test "the page says so if nothing clips" with scenarios {
   })
 }
 
+const safe_banner = Look { background: :green, border: :green }
+const clipping_banner = Look { background: :red, border: :red }
+
+fn is_all_red(row: Block) -> Bool {
+  row.looks.all(look => look.text == :red and look.background == :red) and not row.shows(:green)
+}
+
+// Returns the one paragraph or row that has this text, with a bar between its cells.
+fn block_with(page: Reply, text: Str) -> Block {
+  found = styles.blocks_of(page.body).filter(block => block.text == text)
+  expect found.size == 1
+  found[0]
+}
+
+test "the page's styles make a bus that clips and its verdict red, and safe ones green"
+    with scenarios {
+  with_server(() => {
+    over = get("{save(gig(`{"name":"Vocal","peak":100}`))}/headroom")
+    expect block_with(over, "1 bus will clip: Master.").looks == [clipping_banner]
+    expect is_all_red(block_with(over, "Master|0.00|1.00|-1.00|CLIPS"))
+
+    under = get("{save(gig(`{"name":"Vocal","peak":-100}`))}/headroom")
+    expect block_with(under, "No bus clips. The least headroom is 1.00 dB.").looks == [safe_banner]
+    row = block_with(under, "Master|0.00|-1.00|1.00|OK")
+    expect row.shows(:green) and not row.shows(:red)
+
+    expect block_with(get("{save(club)}/headroom"), "Every bus is silent.").looks == [Look {}]
+  })
+}
+
 test "every bus is judged against the show's clip point, and each that clips is named"
     with scenarios {
   with_server(() => {
@@ -602,6 +633,20 @@ fn expect_page_as_modeled(page: Reply, show: Show, lines: [model.Line]) {
   expect classes[1..] == lines.map(line => label_of(line).lower_ascii())
 }
 
+fn expect_colors_as_modeled(page: Reply, lines: [model.Line]) {
+  blocks = styles.blocks_of(page.body)
+  banner = blocks[0]
+  expect (banner.looks == [clipping_banner]) == lines.any(line => line.clips)
+  expect (banner.looks == [safe_banner]) == banner.text.starts_with("No bus clips.")
+
+  rows = blocks.filter(block => block.classes.has("bus"))
+  expect rows.size == lines.size
+  for at, line in lines {
+    expect if line.clips { is_all_red(rows[at]) } else { not rows[at].shows(:red) }
+    expect rows[at].shows(:green) == (label_of(line) == "OK")
+  }
+}
+
 test "the page, the sheet and the JSON say what the model does of every bus" (seed: u64)
     with scenarios {
   with_server(() => {
@@ -612,7 +657,9 @@ test "the page, the sheet and the JSON say what the model does of every bus" (se
       expect anonymous().put(path, json.encode_deep(show)).status() == 204
 
       lines = model.lines(show)
-      expect_page_as_modeled(get("{path}/headroom"), show, lines)
+      page = get("{path}/headroom")
+      expect_page_as_modeled(page, show, lines)
+      expect_colors_as_modeled(page, lines)
       expect_sheet_as_modeled(get("{path}/headroom.csv"), show, lines)
       expect_json_as_modeled(get("{path}/headroom.json"), show, lines)
     }
