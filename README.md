@@ -30,6 +30,8 @@ In JSON, every level is in whole hundredths of a decibel, so -600 is -6.00 dB. A
 
 `fader`, `trim` and `clip_point` are 0 if you leave them out. Channels with the same `group` carry the same signal, and add as amplitudes wherever they meet. The rest add as power. A bus clips if its level, after its trim, reaches the clip point.
 
+A misspelled group splits its channels apart, and their bus then reads too low. So the page warns of each group that has only one channel, and the JSON lists those as `lone_groups`. **A misspelling that two channels share goes unnoticed.**
+
 **Only buses are marked, each after its trim.** An overload in a channel, or ahead of a bus's trim, isn't reported.
 
 | Route | What it does |
@@ -40,7 +42,7 @@ In JSON, every level is in whole hundredths of a decibel, so -600 is -6.00 dB. A
 | `GET /` | The page that lists the shows |
 | `GET /shows/:id/headroom` | The page with the bus tree |
 | `GET /shows/:id/headroom.csv` | The sheet |
-| `GET /shows/:id/headroom.json` | Each bus's level, headroom and status |
+| `GET /shows/:id/headroom.json` | Each bus's level, headroom and status, and the lone groups |
 | `GET /healthz` | Says whether the server is ready |
 
 ## What's proved

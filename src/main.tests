@@ -536,6 +536,30 @@ test "a mistyped group is named in the JSON, and changes no level, status or she
   })
 }
 
+test "the page warns of a mistyped group under the verdict, in neither red nor green"
+    with scenarios {
+  with_server(() => {
+    path = save(gig(mistyped_kicks))
+    blocks = styles.blocks_of(get("{path}/headroom").body)
+    expect blocks[0].text == "No bus clips. The least headroom is 1.99 dB."
+    expect blocks[1].text == "2 groups have only one channel: kick, kik. Check the spelling."
+    expect blocks[1].looks == [Look { background: :yellow, border: :yellow }]
+
+    expect anonymous().put(path, gig(mistyped_kicks.replace("kik", "Kick "))).status() == 204
+    mended = get("{path}/headroom")
+    expect mended.contains("1 bus will clip") and not mended.contains("only one channel")
+  })
+}
+
+test "the warning shows a lone group's name as text, and not as markup" with scenarios {
+  with_server(() => {
+    page = get("{save(gig(`{"name":"Mic","peak":-500,"group":"<b>kick</b>"}`))}/headroom")
+    expect styles.blocks_of(page.body)[1].text
+      == "1 group has only one channel: <b>kick</b>. Check the spelling."
+    expect not page.body.contains("<b>")
+  })
+}
+
 test "a group isn't lone if its other channel is muted, or on another bus" with scenarios {
   with_server(() => {
     path = save(
@@ -623,7 +647,15 @@ fn modeled_verdict(lines: [model.Line]) -> Text {
   "<p class='verdict clips'>{count} will clip: {names.join(", ")}.</p>"
 }
 
+fn modeled_warning(names: [Text]) -> Text {
+  if names.is_empty() { return "" }
+  count = if names.size == 1 { "1 group has" } else { "{names.size} groups have" }
+  "<p class='warning'>{count} only one channel: {names.join(", ")}. Check the spelling.</p>"
+}
+
 fn expect_page_as_modeled(page: Reply, show: Show, lines: [model.Line]) {
+  warning = modeled_warning(model.lone_groups(show))
+  expect page.body.contains("{modeled_verdict(lines)}\n{warning}\n<p>Levels are in dB")
   expect page.body.count("class='verdict") == 1 and page.body.contains(modeled_verdict(lines))
   expect page.contains("The clip point is {in_decibels(show.clip_point)} dB.")
   expect page_rows(page) == lines.flat_map(line => modeled_page_rows(line))

@@ -54,6 +54,7 @@ pub fn of_show(id: Str, show: Show) -> Html {
     <a href="/">All shows</a>
     <h1>{show.name}</h1>
     {verdict_line(verdict)}
+    {lone_groups_line(headroom.lone_groups(rows))}
     <p>Levels are in dB, after each fader or trim. The clip point is {decibels.text(show.clip_point)} dB.
     <a href="/shows/{id}/headroom.csv">Download the table</a></p>
     <div class="scroll"><table>
@@ -73,6 +74,12 @@ fn verdict_line(verdict: Verdict) -> Html {
       "<p class='verdict'>No bus clips. The least headroom is {decibels.text(least)} dB.</p>"
     :silent => "<p class='verdict silent'>Every bus is silent.</p>"
   }
+}
+
+fn lone_groups_line(names: [Text]) -> Html {
+  if names.is_empty() { return "" }
+  count = names.size.with_noun("group has", "groups have")
+  "<p class='warning'>{count} only one channel: {names.join(", ")}. Check the spelling.</p>"
 }
 
 fn bus_line(row: Row) -> Html {

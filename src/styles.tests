@@ -5,7 +5,7 @@ import html
 import html/css_syntax
 import html/specificity
 
-pub type Hue = red | green | other
+pub type Hue = red | green | yellow | other
 
 // How some text looks. `border` is that of the nearest element around it that has one.
 pub data Look { text: Hue = :other, background: Hue = :other, border: Hue = :other }
@@ -24,11 +24,12 @@ data Element {
 // `steps` is a selector, split at its spaces.
 data Rule { steps: List<Text>, weight: Int, property: Text, hue: Hue }
 
-// A pale tint counts too. Orange and yellow don't count as red.
+// A pale tint counts too. Orange counts as yellow.
 fn hue_of(color: Color) -> Hue {
   (red, green, blue) = (Int(color.red()), Int(color.green()), Int(color.blue()))
   if red - max(green, blue) > max(8, (green - blue).abs()) { return :red }
-  if green - max(red, blue) > 8 { :green } else { :other }
+  if green - max(red, blue) > 8 { return :green }
+  if min(red, green) - blue > 8 { :yellow } else { :other }
 }
 
 // The first element is the body, whose tags the pages leave out.
@@ -147,7 +148,7 @@ pub fn Block.shows(self, hue: Hue) -> Bool {
 
 test "a more specific or later rule wins, and an element takes its parent's colors" {
   page = `<style>p.a { color: red } p { color: green; background: #fde8e8 } `
-    + `p, tr { background: #e9f7ec } .a b:last-child { color: orange }</style>`
+    + `p, tr { background: #e9f7ec } .a b:last-child { color: navy }</style>`
     + "<p class='a'>One<b>Two</b><b>Three</b></p><p>Four</p>"
   red = Look { text: :red, background: :green }
   expect blocks_of(page) == [
