@@ -12,7 +12,7 @@ pub fn of_channel(channel: Channel) -> Int? {
   claim (result is none) == channel.muted
   claim if result is some(level) { level == channel.peak + channel.fader }
 
-  channel_output(channel)?.level
+  if channel.muted { none } else { channel.peak + channel.fader }
 }
 
 // A bus's level after its trim, or none if no unmuted channel reaches it. `inner` has the same for

@@ -7,7 +7,7 @@ import /src/rig { Bus, Channel, Name, Show }
 
 data Saved is Json { id: Text }
 data BusReport is Json { level: Int? }
-data Report is Json { buses: List<BusReport> }
+data Report is Json { buses: List<BusReport>, lone_groups: List<Text> }
 
 fn long_name(number: Int) -> Name { "{number}".pad_start(80, 'x') }
 
@@ -55,6 +55,18 @@ fn sheet_time(api: web.Client, depth: Int) -> Duration {
   best
 }
 
+// Each of 4,000 channels has a group of its own, whose name is slow to match.
+fn check_most_lone_groups(api: web.Client) {
+  names = List.filled_by(4_000, at => "{"ᾂ".repeat(76)}{at.zero_pad(4)}")
+  channels = names.map(group => Channel { name: "Mic", peak: 0, group })
+  show = Show { name: "Gig", master: Bus { name: "Bus", channels } }
+  id = api.post_json<Saved>("/shows", json.encode_deep(show)).id
+  check(api.get_json<Report>("/shows/{id}/headroom.json").lone_groups == names, "the lone groups")
+
+  warning = "4,000 groups have only one channel: {names.join(", ")}. Check the spelling."
+  check(api.get("/shows/{id}/headroom").body.contains(warning), "the warning of lone groups")
+}
+
 fn main() {
   api = web.Client { site: web.site(settings.url("URL") else panic("URL isn't set")) }
   show = largest_show()
@@ -74,6 +86,8 @@ fn main() {
 
   sheet = api.get("/shows/{id}/headroom.csv").body
   check(sheet.split('\n').count() == 1_002 and sheet.contains("-3672.04"), "the sheet")
+
+  check_most_lone_groups(api)
 
   (flat, deep) = (sheet_time(api, 1), sheet_time(api, 16))
   check(deep < flat * 4, "a sheet takes {deep} through 16 buses, and {flat} through one")
