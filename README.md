@@ -56,13 +56,14 @@ These hold for every show that's within the limits in NOTES.md.
 - Reordering a bus's channels, or the buses that feed it, changes neither its level nor that of any bus above it.
 - The table behind the page, the sheet and the JSON has each bus once, with that bus's own level. Its headroom is the show's clip point minus that level, and its status is `clips` exactly when none is left.
 - The verdict that the page is given names exactly the buses that clip. If none does, it has the least headroom of any bus, or says that all are silent.
+- The page and the JSON are given exactly the groups that have one channel in the whole show, muted or not. Each is named as it was typed, in the order of the table's buses and their channels.
 - Working out the page, the sheet and the JSON's report always ends, and never panics. That leaves out running out of stack, memory or time, and the routes that fetch the show and send the reply.
 
-The proofs stop at the table and the verdict, so writing those out as HTML, CSV and JSON is only tested. So is which group names count as the same.
+The proofs stop at the table, the verdict and the list of lone groups, so writing those out as HTML, CSV and JSON is only tested. So is which group names count as the same.
 
 ## What's only tested
 
-- The page, the sheet and the JSON say the right thing of every bus, so one that will clip is never shown as safe. They're compared with a floating-point model, through the server, on random shows up to 16 deep.
+- The page, the sheet and the JSON say the right thing of every bus, so one that will clip is never shown as safe. The page and the JSON also name the right lone groups. They're compared with a floating-point model, through the server, on random shows up to 16 deep.
 - By the page's own style sheet, a bus that will clip has a red row and a red verdict, with no green in either. The tests work those colors out from the HTML and CSS, without a browser.
 - Each bus's level is right to the nearest hundredth. The table of decibels is checked at every entry, and levels are compared with that model, with up to 4,000 channels.
 - Group names match whatever their case, blanks or invisible characters. That's tried with each such character in Unicode, and on random spellings.

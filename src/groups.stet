@@ -21,14 +21,36 @@ fn visible(text: Str) -> Text {
   kept
 }
 
+// This stands for `key` in claims. The `returns` only leaves out running out of memory.
+spec fn key_of(name: Text) -> Text {
+  if not key(name) returns _ { return "" }
+  key(name)
+}
+
+spec fn is_lone(name: Text, names: [Text]) -> Bool {
+  names.count(other => key_of(other) == key_of(name)) == 1
+}
+
+pub spec fn lone_among(names: [Text]) -> [Text] { names.filter(name => is_lone(name, names)) }
+
 // Returns the names that match no other, as they were typed and in the same order.
 pub fn lone(names: [Text]) -> List<Text> {
+  claim result == lone_among(names)
+
   keys = names.map(name => key(name))
   var counts = Map<Text, Int>()
-  for each in keys { counts.increment(each) }
+  for at, each in keys {
+    invariant every other: Text {
+      (counts.get(other) else 0) == keys[..at].count(seen => seen == other)
+    }
+
+    counts.increment(each)
+  }
 
   var found = List<Text>()
   for at, name in names {
+    invariant found == names[..at].filter(done => is_lone(done, names))
+
     if counts.get(keys[at]) == 1 { found.push(name) }
   }
 

@@ -150,8 +150,24 @@ fn clipping_name(row: Row) -> Text? {
   if row.reading.status is :clips { row.name } else { none }
 }
 
+// Lists the group of each channel that has one, as it was typed.
+spec fn group_names(all: [Place]) -> [Text] {
+  all.flat_map(place => place.bus.channels.filter_map(channel => channel.group))
+}
+
+pub spec fn are_lone_groups_of(named: [Text], show: Show) -> Bool {
+  named == groups.lone_among(group_names(places(show.master, [])))
+}
+
 // Returns the name of each group that only one channel has, muted or not, in the order of the rows.
-// Such a name may be misspelled, which would make a bus read too low.
-pub fn lone_groups(found: [Row]) -> List<Text> {
-  groups.lone(found.flat_map(row => row.channels.filter_map(channel => channel.group)))
+// Such a name may be misspelled, which would make a bus read too low. Only the claims read the
+// show.
+pub fn lone_groups(found: [Row], _show: Show) -> List<Text> {
+  proved require is_table_of(found, _show)
+  claim are_lone_groups_of(result, _show)
+
+  proof rows_have_the_groups_of_their_buses(found, places(_show.master, []), _show.clip_point)
+  names = found.flat_map(row => row.channels.filter_map(channel => channel.group))
+  prove names == group_names(places(_show.master, []))
+  groups.lone(names)
 }

@@ -25,3 +25,12 @@ proof fn clipping_rows_are_clipping_buses(found: [Row], all: [Place], clip_point
     clipping_rows_are_clipping_buses(found[..found.size - 1], all[..found.size - 1], clip_point)
   }
 }
+
+proof fn rows_have_the_groups_of_their_buses(found: [Row], all: [Place], clip_point: Int) {
+  require are_rows_of(found, all, clip_point)
+  claim found.flat_map(row => row.channels.filter_map(channel => channel.group)) == group_names(all)
+
+  if found.size > 0 {
+    rows_have_the_groups_of_their_buses(found[..found.size - 1], all[..found.size - 1], clip_point)
+  }
+}

@@ -41,6 +41,8 @@ pub fn of_show(id: Str, show: Show) -> Html {
   claim terminates
   claim before verdict_line(verdict) { headroom.is_verdict_of(verdict, show) }
   claim verdict_line called
+  claim before lone_groups_line(names) { headroom.are_lone_groups_of(names, show) }
+  claim lone_groups_line called
 
   rows = headroom.rows(show)
   verdict = headroom.verdict(rows, show)
@@ -54,7 +56,7 @@ pub fn of_show(id: Str, show: Show) -> Html {
     <a href="/">All shows</a>
     <h1>{show.name}</h1>
     {verdict_line(verdict)}
-    {lone_groups_line(headroom.lone_groups(rows))}
+    {lone_groups_line(headroom.lone_groups(rows, show))}
     <p>Levels are in dB, after each fader or trim. The clip point is {decibels.text(show.clip_point)} dB.
     <a href="/shows/{id}/headroom.csv">Download the table</a></p>
     <div class="scroll"><table>

@@ -38,6 +38,7 @@ data Report is Json { name: Text, clip_point: Int, buses: List<BusReport>, lone_
 fn report_of(show: Show) -> Report {
   claim never panics except ["deep recursion"]
   claim terminates
+  claim headroom.are_lone_groups_of(result.lone_groups, show)
 
   rows = headroom.rows(show)
   buses = rows.map(row => BusReport {
@@ -52,7 +53,7 @@ fn report_of(show: Show) -> Report {
     name: show.name,
     clip_point: show.clip_point,
     buses,
-    lone_groups: headroom.lone_groups(rows),
+    lone_groups: headroom.lone_groups(rows, show),
   }
 }
 
