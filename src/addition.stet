@@ -66,6 +66,7 @@ pub proof fn powers_add(a: [Source], b: [Source], reference: Int) {
 
   // Neither list changes the share of a source in the other.
   prove every x in a { share(x, a + b, reference) == share(x, a, reference) } by {
+    // The other list has nothing in this source's group.
     absent_group_is_silent(b, x.group, reference)
   }
 

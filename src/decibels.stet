@@ -76,6 +76,8 @@ pub fn rise_of(power: i128) -> Rise {
   while low < high {
     // The answer is from `low` to `high`.
     invariant 0 <= low <= high <= max_rise and power < power_beyond(high)
+
+    // The power is too great for any rise below `low`.
     invariant low == 0 or power >= power_beyond(low - 1)
 
     middle = (low + high) / 2

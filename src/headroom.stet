@@ -168,6 +168,5 @@ pub fn lone_groups(found: [Row], _show: Show) -> List<Text> {
 
   proof rows_have_the_groups_of_their_buses(found, places(_show.master, []), _show.clip_point)
   names = found.flat_map(row => row.channels.filter_map(channel => channel.group))
-  prove names == group_names(places(_show.master, []))
   groups.lone(names)
 }

@@ -80,6 +80,8 @@ fn run_power(run: [Signal], reference: Int) -> i128 {
     // The two totals are those of `addition.power_of_one_kind`, so far.
     invariant amplitudes
       == as_sources(run)[..at].sum(source => addition.amplitude(source, reference))
+
+    // A signal's power is the square of its amplitude.
     invariant powers == as_sources(run)[..at]
       .sum(source => addition.amplitude(source, reference) * addition.amplitude(source, reference))
 
