@@ -10,9 +10,13 @@ None.
 4. Reordering a bus's inputs never changes its level.
 5. A bus that will clip is never shown as safe, in words or in color, on the page or on the sheet.
 6. A show that I was told is saved is still there after a crash, just as I saved it. So is a replacement, and a deleted show stays deleted.
-7. A show that's within the limits gets its report, unless the server is too busy. One whose memory is full counts as too busy.
+7. A show that's within the limits gets all three reports, even the slowest one with 30 sets, unless the server is too busy. One whose memory is full counts as too busy.
 8. The page and the JSON name exactly the groups that have one channel, and that never changes a level.
 9. A number that I write with a decimal point is never saved as hundredths.
+10. A set's levels are exactly what I'd get by making its changes on the rig by hand, whatever the other sets say.
+11. The whole show's report gives each bus its highest level in any set, so one that clips in any set is never shown there as safe.
+
+In a show with sets, rules 1 to 4 hold within each set, and a report of one set answers for that set alone.
 
 ## Other rules
 - There are no accounts. Anyone who can reach the server can read and change every show.
@@ -31,3 +35,16 @@ None.
 - A show has at most 4,000 channels and 1,000 buses, which are at most 16 deep, counting the master. A show that breaks one of these limits, or has an unknown field, gets 400. One over 2 MB gets 413, even a fetched show that's sent back, which has grown by its defaults.
 - The server keeps at most 10,000 shows. Saving another gets 409. Shows have no total size, and they're all kept in memory. Once that's full, saving gets 507 and the largest reports may get 503, but deleting still works.
 - PUT replaces the whole show. If two people edit one, the later save wins.
+
+### Sets
+- A show has at most 30 sets. A set may change a channel's peak, fader or mute, and a bus's trim. What it leaves out is as on the rig, and nothing carries over between sets. Groups and routing belong to the rig, so lone groups ignore sets.
+- The names of sets, and those in their changes, match exactly as typed. A channel and a bus that share a name don't get in each other's way.
+- A show gets 400, and isn't saved, if a change's name matches no channel (or bus) or several, if a set changes one twice, or if two sets share a name. The field is the offending name, the later one if it's a repeat. Of several, it's the first, taking each set's name, then its channels, then its buses.
+- The rules on numbers, names, unknown fields and size apply inside sets. A change's `peak`, `fader` or `muted` may be left out, but can't be null. A bus's change needs its `trim`.
+- If a show has sets, only they count, and not the bare rig.
+- A bus's worst set gives it the highest reported level, and is the first listed on a tie. The bus's level, headroom, status, trim and channels are that set's, and the verdict is worded from those rows. So rows may come from different sets, and then a bus's row needn't add up from those of the buses that feed it.
+- A bus that's silent in every set has no worst set, and shows the first set's trim and channels.
+- In the JSON, each bus has `set`, its worst set or null, and `clips_in`, the sets in which it clips, in the show's order. `sets` has each set's name, the least headroom of any bus in it (null if all are silent) and a status to match. With no sets, those are null, `[]` and `[]`.
+- Only a show with sets has the last two columns "Set" and "Clips in", on its sheet and its page. The sheet guards set names against formulas, as it does bus names.
+- The page lists the sets above the table, after the verdict and any warning. Each has its headroom and status, is colored as a bus is, and links to its own page.
+- `?set=NAME` on any report answers as if the show had that set alone, even in the sheet's file name. That page names the set in its heading, links back to the whole show, and downloads that set's sheet. An unknown or empty name gets 404.
