@@ -736,3 +736,140 @@ test "a show is still on the disk after the server is stopped"
   expect run_for_one_request(60s, "GET", "/shows/{id}/headroom", "")
     .contains("1 bus will clip: Drums.")
 }
+
+const gig_rig = """
+  \{"name": "Master", "trim": -300,
+   "channels": [\{"name": "Vocal", "peak": -600}],
+   "buses": [
+     \{"name": "Drums", "channels": [
+       \{"name": "Kick in", "peak": -300, "fader": -200, "group": "kick"},
+       \{"name": "Kick out", "peak": -500, "group": "kick"}]},
+     \{"name": "Keys", "channels": [\{"name": "Synth", "peak": -400, "muted": true}]}]}
+  """
+
+const duo = """
+  \{"name": "Duo", "channels": [
+    \{"name": "Vocal", "peak": 200}, \{"name": "Synth", "muted": false},
+    \{"name": "Kick in", "muted": true}, \{"name": "Kick out", "muted": true}]}
+  """
+
+const house = `{"name": "House"}`
+const rock = `{"name": "Rock", "channels": [{"name": "Kick in", "peak": -100}]}`
+const jazz = `{"name": "Jazz", "buses": [{"name": "Drums", "trim": -600}]}`
+
+fn with_sets(sets: [Str], master: Str = gig_rig) -> Text {
+  "\{\"name\":\"Gig\",\"master\":{master},\"sets\":[{sets.join(",")}]}"
+}
+
+// Returns the set "Band", whose field `kind` has these changes.
+fn changing(kind: Str, changes: Str) -> Text { "\{\"name\":\"Band\",\"{kind}\":[{changes}]}" }
+
+fn all_reports(path: Str, query: Str = "") -> List<Text> {
+  ["", ".csv", ".json"].map(kind => {
+    reply = get("{path}/headroom{kind}{query}")
+    expect reply.status() == 200
+    reply.body
+  })
+}
+
+test "a fetched show has its sets, and means the same when it's sent back" with scenarios {
+  with_server(() => {
+    show = with_sets([duo, house, rock, jazz])
+    path = save(show)
+    reports = all_reports(path)
+    expect get(path).json_at("sets.2.channels") == `[{"name":"Kick in","peak":-100}]`
+    expect anonymous().put(path, get(path).body).status() == 204
+
+    power_loss()
+    start([])
+    expect holds(path, show) and all_reports(path) == reports
+  })
+}
+
+// Both POST and PUT have to refuse the show, and save nothing.
+fn expect_show_refused(show: Str, field: Str) {
+  path = save(club)
+  count = get("/shows").int_at("shows.size")
+  expect_field_refused(post(show), field)
+  expect_field_refused(anonymous().put(path, show), field)
+  expect holds(path, club) and get("/shows").int_at("shows.size") == count
+}
+
+test "a change has to name exactly one channel or bus, as it was typed" with scenarios {
+  with_server(() => {
+    for name in ["vocal", "Vocal ", "Drums"] {
+      set = changing("channels", "\{\"name\":\"{name}\",\"peak\":0}")
+      expect_show_refused(with_sets([set]), "sets[0].channels[0].name")
+    }
+
+    set = changing("buses", `{"name":"Keys","trim":0},{"name":"Vocal","trim":0}`)
+    expect_show_refused(with_sets([house, set]), "sets[1].buses[1].name")
+
+    two_kicks = gig_rig.replace("Synth", "Kick in")
+    expect_show_refused(with_sets([rock], two_kicks), "sets[0].channels[0].name")
+
+    // A channel may share its name with a bus.
+    expect post(with_sets([jazz], gig_rig.replace("Vocal", "Drums"))).status() == 201
+  })
+}
+
+test "buses may share a name, so long as no set changes them" with scenarios {
+  with_server(() => {
+    two_drums = gig_rig.replace("Keys", "Drums")
+    path = save(with_sets([house, rock], two_drums))
+    reports = all_reports(path)
+
+    reply = anonymous().put(path, with_sets([house, rock, jazz], two_drums))
+    expect_field_refused(reply, "sets[2].buses[0].name")
+    expect all_reports(path) == reports
+  })
+}
+
+test "a repeated change or set is refused, at the later name" with scenarios {
+  with_server(() => {
+    twice = changing("channels", `{"name":"Vocal","peak":0},{"name":"Vocal","muted":true}`)
+    expect_show_refused(with_sets([twice]), "sets[0].channels[1].name")
+
+    trims = `{"name":"Keys","trim":0},{"name":"Master","trim":0},{"name":"Keys","trim":0}`
+    expect_show_refused(with_sets([changing("buses", trims)]), "sets[0].buses[2].name")
+
+    expect_show_refused(with_sets([house, rock, house]), "sets[2].name")
+    expect post(with_sets([house, `{"name":"house"}`, `{"name":"House "}`])).status() == 201
+  })
+}
+
+test "the rules on numbers, names and unknown fields apply inside a set" with scenarios {
+  with_server(() => {
+    for (field, value) in [
+      ("fader", "6.0"),
+      ("fader", "20001"),
+      ("peak", "-20001"),
+      ("peak", `"6"`),
+      ("peak", "null"),
+      ("fader", "null"),
+      ("muted", "null"),
+      ("group", `"kick"`),
+    ] {
+      set = changing("channels", "\{\"name\":\"Vocal\",\"{field}\":{value}}")
+      expect_show_refused(with_sets([set]), "sets[0].channels[0].{field}")
+    }
+
+    for change in [`{"name":"Keys"}`, `{"name":"Keys","trim":-6.0}`] {
+      expect_show_refused(with_sets([changing("buses", change)]), "sets[0].buses[0].trim")
+    }
+
+    for name in [" ", "é".repeat(81)] {
+      expect_show_refused(with_sets(["\{\"name\":\"{name}\"}"]), "sets[0].name")
+    }
+
+    expect_show_refused(with_sets([`{"name":"Band","clip_point":0}`]), "sets[0].clip_point")
+  })
+}
+
+test "a show has at most 30 sets" with scenarios {
+  with_server(() => {
+    sets = List.filled_by(31, at => "\{\"name\":\"S{at}\"}")
+    expect post(with_sets(sets[..30])).status() == 201
+    expect_show_refused(with_sets(sets), "sets")
+  })
+}

@@ -64,9 +64,26 @@ fn Bus.depth(self) -> Int { 1 + (@buses.map(inner => inner.depth()).max() else 0
 fn Bus.known_channel_count(self) -> Int? { @channel_count() }
 fn Bus.known_bus_count(self) -> Int? { @bus_count() }
 
+// What a change leaves out is as on the rig. A null is refused, as it is in a channel.
+pub data ChannelChange {
+  name: Name,
+  peak: Setting? = none,
+  fader: Setting? = none,
+  muted: Bool? = none,
+}
+
+pub ChannelChange is Json { null_is_none = false }
+
+pub data BusChange { name: Name, trim: Setting }
+
+// One band's turn on the rig.
+pub data BandSet { name: Name, channels: List<ChannelChange> = [], buses: List<BusChange> = [] }
+
+pub type BandSets = List<BandSet> where it.size <= 30, "must have at most 30 sets"
+
 // The limits bound the work of a request. The one on channels also keeps every bus within
 // `decibels.max_rise` of its loudest input.
-pub data Show { name: Name, clip_point: Setting = 0, master: Bus }
+pub data Show { name: Name, clip_point: Setting = 0, master: Bus, sets: BandSets = [] }
   where master.known_channel_count() is some(count) and count <= 4_000,
     "must have at most 4,000 channels",
     master.known_bus_count() is some(count) and count <= 1_000, "must have at most 1,000 buses",

@@ -5,6 +5,7 @@ import server/http { Anyone, Body, Created, NoLimit, Reply, Request, Response }
 import server/rules
 import server/verbs { Verbs }
 import ./rig { Show }
+import ./sets
 import ./state { database }
 
 pub fn add_routes(edit router: http.Router<()>) {
@@ -57,8 +58,13 @@ fn refuse_decimal_points(body: Body) {
   }
 }
 
-fn add(_: Anyone<NoLimit>, request: Request, show: Show, body: Body) -> Response {
+fn refuse_mistakes(show: Show, body: Body) {
   refuse_decimal_points(body)
+  sets.refuse_unclear_names(show)
+}
+
+fn add(_: Anyone<NoLimit>, request: Request, show: Show, body: Body) -> Response {
+  refuse_mistakes(show, body)
   database.write(request, rules.no_caller(), (state, tx) => {
     id = tx.new_id()
     state.shows.insert(id, show)
@@ -67,7 +73,7 @@ fn add(_: Anyone<NoLimit>, request: Request, show: Show, body: Body) -> Response
 }
 
 fn replace_show(_: Anyone<NoLimit>, request: Request, id: Str, show: Show, body: Body) -> Response {
-  refuse_decimal_points(body)
+  refuse_mistakes(show, body)
   database.write(request, rules.no_caller(), (state, _) => {
     if not state.shows.has(id) { fail error.not_found() }
     state.shows.put(id, show)
