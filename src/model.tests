@@ -1,7 +1,7 @@
 // A slow model that's written from SPEC.md with floats, and random rigs to try it on. It shares no
 // code with the program.
 import random
-import ./rig { Bus, Channel, Name, Setting, Show }
+import ./rig { BandSet, Bus, BusChange, Channel, ChannelChange, Name, Setting, Show }
 
 // Lists the group and the amplitude of each unmuted channel, as it leaves the bus.
 fn amplitudes(tree: Bus) -> List<(Text?, F64)> {
@@ -29,6 +29,29 @@ pub fn level(tree: Bus) -> F64? {
 
   for _, amplitude in groups { power += amplitude * amplitude }
   10.0 * power.log10() * 100.0
+}
+
+// Makes the set's changes on the rig one at a time, as the engineer would.
+pub fn by_hand(master: Bus, set: BandSet) -> Bus {
+  var tree = master
+  for change in set.channels { change_channel(edit tree, change) }
+  for change in set.buses { change_trim(edit tree, change) }
+  tree
+}
+
+fn change_channel(edit tree: Bus, change: ChannelChange) {
+  for edit inner in tree.buses { change_channel(edit inner, change) }
+  for edit channel in tree.channels {
+    if channel.name != change.name { continue }
+    if change.peak is some(peak) { channel.peak = peak }
+    if change.fader is some(fader) { channel.fader = fader }
+    if change.muted is some(muted) { channel.muted = muted }
+  }
+}
+
+fn change_trim(edit tree: Bus, change: BusChange) {
+  if tree.name == change.name { tree.trim = change.trim }
+  for edit inner in tree.buses { change_trim(edit inner, change) }
 }
 
 // What every report should say of one bus. `feeds_into` has the nearest bus first.
@@ -82,7 +105,7 @@ pub fn random_bus(edit rng: random.Rng, depth: Int, spread: Int) -> Bus {
   var made = Bus { name: random_name(edit rng, "Bus"), trim: random_setting(edit rng, spread) }
   for _ in 0..rng.below(6) {
     made.channels.push(Channel {
-      name: random_name(edit rng, "Mic"),
+      name: "{random_name(edit rng, "Mic")}{["", "a", "A", "b"][rng.below(4)]}",
       peak: random_setting(edit rng, spread),
       fader: random_setting(edit rng, spread),
       group: random_group(edit rng),
@@ -92,6 +115,41 @@ pub fn random_bus(edit rng: random.Rng, depth: Int, spread: Int) -> Bus {
 
   for _ in 0..rng.below(depth + 1) { made.buses.push(random_bus(edit rng, depth - 1, spread)) }
   made
+}
+
+fn all_buses(tree: Bus) -> List<Bus> { [tree] + tree.buses.flat_map(inner => all_buses(inner)) }
+
+fn unshared(names: [Name]) -> List<Name> {
+  names.filter(name => names.count(other => other == name) == 1)
+}
+
+fn maybe_setting(edit rng: random.Rng, spread: Int) -> Setting? {
+  if rng.below(2) == 0 { random_setting(edit rng, spread) } else { none }
+}
+
+// The set changes none, some or all of the channels and buses that it can, in any order.
+pub fn random_set(edit rng: random.Rng, name: Name, master: Bus, spread: Int) -> BandSet {
+  buses = all_buses(master)
+  share = rng.below(4)
+  var set = BandSet { name }
+  for each in unshared(buses.flat_map(bus => bus.channels.map(channel => channel.name))) {
+    if rng.below(3) >= share { continue }
+    set.channels.push(ChannelChange {
+      name: each,
+      peak: maybe_setting(edit rng, spread),
+      fader: maybe_setting(edit rng, spread),
+      muted: if rng.below(2) == 0 { rng.below(2) == 0 } else { none },
+    })
+  }
+
+  for each in unshared(buses.map(bus => bus.name)) {
+    if rng.below(3) >= share { continue }
+    set.buses.push(BusChange { name: each, trim: random_setting(edit rng, spread) })
+  }
+
+  rng.shuffle(edit set.channels)
+  rng.shuffle(edit set.buses)
+  set
 }
 
 // The show is up to 16 deep. Its clip point is often within a hundredth of some bus's level.

@@ -1,7 +1,69 @@
 // A set is one band's changes to the rig. It finds channels and buses by their names, exactly as
 // they were typed.
 import error { Sentence }
-import ./rig { Bus, Show }
+import ./rig { BandSet, Bus, Channel, ChannelChange, Setting, Show }
+
+spec fn channel_in(channel: Channel, set: BandSet) -> Channel {
+  change = set.channels.last_where(each => each.name == channel.name) else return channel
+  Channel {
+    name: channel.name,
+    peak: change.peak else channel.peak,
+    fader: change.fader else channel.fader,
+    group: channel.group,
+    muted: change.muted else channel.muted,
+  }
+}
+
+spec fn trim_in(bus: Bus, set: BandSet) -> Setting {
+  set.buses.last_where(each => each.name == bus.name)?.trim else bus.trim
+}
+
+// The bus and all that feeds it, once the set's changes have been made by hand.
+pub spec fn bus_in(bus: Bus, set: BandSet) -> Bus {
+  Bus {
+    name: bus.name,
+    trim: trim_in(bus, set),
+    channels: bus.channels.map(channel => channel_in(channel, set)),
+    buses: bus.buses.map(inner => bus_in(inner, set)),
+  }
+}
+
+// Returns a copy of the rig with the set's changes made.
+pub fn apply(set: BandSet, master: Bus) -> Bus {
+  claim never panics except ["deep recursion"]
+  claim result == bus_in(master, set)
+
+  changed_bus(master, Changes.of(set))
+}
+
+// A set's changes, by the name of what they change.
+data Changes { channels: Map<Text, ChannelChange>, trims: Map<Text, Setting> }
+
+fn Changes.of(set: BandSet) -> Changes {
+  Changes {
+    channels: Map.of(set.channels, change => (change.name, change)),
+    trims: Map.of(set.buses, change => (change.name, change.trim)),
+  }
+}
+
+fn changed_bus(bus: Bus, changes: Changes) -> Bus {
+  Bus {
+    name: bus.name,
+    trim: changes.trims.get(bus.name) else bus.trim,
+    channels: bus.channels.map(channel => changed_channel(channel, changes)),
+    buses: bus.buses.map(inner => changed_bus(inner, changes)),
+  }
+}
+
+fn changed_channel(channel: Channel, changes: Changes) -> Channel {
+  change = changes.channels.get(channel.name) else return channel
+  Channel {
+    ..channel,
+    peak: change.peak else channel.peak,
+    fader: change.fader else channel.fader,
+    muted: change.muted else channel.muted,
+  }
+}
 
 // How many of the rig's channels, and how many of its buses, have each name.
 data NameCounts { channels: Map<Text, Int> = Map(), buses: Map<Text, Int> = Map() }
