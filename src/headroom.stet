@@ -1,10 +1,12 @@
 // How far each bus of a show is below the clip point, in hundredths of a decibel.
-part headroom_proofs
+part headroom_proofs, worst_sets
 
+import json { Json }
 import ./groups
 import ./levels { Levels }
 import ./mixing
-import ./rig { Bus, Channel, Setting, Show }
+import ./rig { BandSet, Bus, Channel, Setting, Show }
+import ./sets
 
 pub table Status | label: Str {
   silent         | "Silent"
@@ -37,20 +39,25 @@ fn reading_of(found: Levels, _bus: Bus, clip_point: Setting) -> Reading {
     }
   }
 
-  level = found.level else return Reading { level: none, headroom: none, status: :silent }
+  headroom = found.level.map(level => clip_point - level)
+  Reading { level: found.level, headroom, status: status_of(headroom) }
+}
 
-  // A level that rounds to the clip point may really be just over it, so that counts as clipping.
-  headroom = clip_point - level
-  Reading { level, headroom, status: if headroom > 0 { :ok } else { :clips } }
+// A level that rounds to the clip point may really be just over it, so that counts as clipping.
+fn status_of(headroom: Int?) -> Status {
+  if (headroom else return :silent) > 0 { :ok } else { :clips }
 }
 
 // One bus in a show's table. `above` names the buses that it goes through, from the master down.
+// `set` is its worst set, which its trim, channels and reading are from.
 pub data Row {
   name: Text,
   above: List<Text>,
   trim: Setting,
   channels: List<Channel>,
   reading: Reading,
+  set: Text? = none,
+  clips_in: List<Text> = [],
 }
 
 // A bus, and the names of those that it goes through, from the master down.
@@ -69,27 +76,25 @@ spec fn is_row_of(row: Row, place: Place, clip_point: Int) -> Bool {
     and is_reading_of(row.reading, place.bus, clip_point)
 }
 
+// True if these are the rows of one rig, which name no sets.
 spec fn are_rows_of(found: [Row], wanted: [Place], clip_point: Int) -> Bool {
   found.size == wanted.size
     and every at in 0..found.size { is_row_of(found[at], wanted[at], clip_point) }
+    and every row in found { row.set is none and row.clips_in.size == 0 }
 }
 
-// True if there's a row for each of the show's buses, in order, with that bus's own reading.
-pub spec fn is_table_of(found: [Row], show: Show) -> Bool {
-  are_rows_of(found, places(show.master, []), show.clip_point)
-}
-
-// Returns a row for each bus. The master is first, and each bus is followed by those inside it.
-pub fn rows(show: Show) -> List<Row> {
+// Returns a row for each bus of one rig.
+fn rows(master: Bus, clip_point: Setting) -> List<Row> {
+  proved require rig.is_within_limits(master)
   claim never panics except ["deep recursion"]
   claim terminates
-  claim is_table_of(result, show)
-  claim result.size == rig.buses_in(show.master) by { each_bus_has_one_place(show.master, []) }
+  claim are_rows_of(result, places(master, []), clip_point)
+  claim result.size == rig.buses_in(master) by { each_bus_has_one_place(master, []) }
 
   // A bus isn't mixed again for each one above it, which would make a deep show slow.
-  claim mixing.mix.calls.size <= rig.buses_in(show.master)
+  claim mixing.mix.calls.size <= rig.buses_in(master)
 
-  rows_from(show.master, levels.of_bus(show.master), [], show.clip_point)
+  rows_from(master, levels.of_bus(master), [], clip_point)
 }
 
 fn rows_from(bus: Bus, mixed: Levels, above: [Text], clip_point: Setting) -> List<Row> {
@@ -117,8 +122,10 @@ fn rows_from(bus: Bus, mixed: Levels, above: [Text], clip_point: Setting) -> Lis
 // What's said of a show as a whole: the buses that clip, or else the least headroom of any bus.
 pub type Verdict = clips(List<Text>) | safe(Int) | silent
 
-spec fn reaches(bus: Bus, level: Int) -> Bool {
-  levels.level_of(bus) is some(found) and found >= level
+spec fn reaches(level: Int?, mark: Int) -> Bool { level is some(found) and found >= mark }
+
+spec fn ever_reaches(place: Place, show: Show, mark: Int) -> Bool {
+  reaches(highest_level(place.bus, show.sets), mark)
 }
 
 // This speaks only of the show's buses and their levels, and not of its rows.
@@ -126,12 +133,13 @@ pub spec fn is_verdict_of(said: Verdict, show: Show) -> Bool {
   all = places(show.master, [])
   match said {
     :clips(names) => names.size > 0
-      and names
-        == all.filter(place => reaches(place.bus, show.clip_point)).map(place => place.bus.name)
+      and names == all
+        .filter(place => ever_reaches(place, show, show.clip_point))
+        .map(place => place.bus.name)
     :safe(least) => least > 0
-      and every place in all { not reaches(place.bus, show.clip_point - least + 1) }
-      and any place in all { reaches(place.bus, show.clip_point - least) }
-    :silent => every place in all { levels.level_of(place.bus) is none }
+      and every place in all { not ever_reaches(place, show, show.clip_point - least + 1) }
+      and any place in all { ever_reaches(place, show, show.clip_point - least) }
+    :silent => every place in all { highest_level(place.bus, show.sets) is none }
   }
 }
 
@@ -141,10 +149,12 @@ pub fn verdict(found: [Row], _show: Show) -> Verdict {
   claim is_verdict_of(result, _show)
 
   clipping = found.filter_map(row => clipping_name(row))
-  proof clipping_rows_are_clipping_buses(found, places(_show.master, []), _show.clip_point)
+  proof clipping_rows_are_clipping_buses(found, places(_show.master, []), _show)
   if not clipping.is_empty() { return :clips(clipping) }
-  :safe(found.filter_map(row => row.reading.headroom).min() else return :silent)
+  :safe(least_headroom(found) else return :silent)
 }
+
+fn least_headroom(found: [Row]) -> Int? { found.filter_map(row => row.reading.headroom).min() }
 
 fn clipping_name(row: Row) -> Text? {
   if row.reading.status is :clips { row.name } else { none }
@@ -160,13 +170,15 @@ pub spec fn are_lone_groups_of(named: [Text], show: Show) -> Bool {
 }
 
 // Returns the name of each group that only one channel has, muted or not, in the order of the rows.
-// Such a name may be misspelled, which would make a bus read too low. Only the claims read the
-// show.
-pub fn lone_groups(found: [Row], _show: Show) -> List<Text> {
-  proved require is_table_of(found, _show)
-  claim are_lone_groups_of(result, _show)
+// Such a name may be misspelled, which would make a bus read too low.
+pub fn lone_groups(show: Show) -> List<Text> {
+  claim are_lone_groups_of(result, show)
 
-  proof rows_have_the_groups_of_their_buses(found, places(_show.master, []), _show.clip_point)
-  names = found.flat_map(row => row.channels.filter_map(channel => channel.group))
-  groups.lone(names)
+  groups.lone(groups_in(show.master))
+}
+
+fn groups_in(bus: Bus) -> List<Text> {
+  var found: List<Text> = bus.channels.filter_map(channel => channel.group)
+  for inner in bus.buses { found.append(groups_in(inner)) }
+  found
 }

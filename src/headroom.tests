@@ -25,7 +25,7 @@ test "a bus that's over by too little to show still clips" {
 test "each bus has a row, in the order of the tree, even if it shares its name" {
   first = Bus { name: "Band A", trim: -200, buses: [bus_at(100)] }
   second = Bus { name: "Band B", buses: [Bus { name: "Bus" }] }
-  found = rows(Show { name: "Gig", master: Bus { name: "Master", buses: [first, second] } })
+  found = rows(Bus { name: "Master", buses: [first, second] }, 0)
   expect found.map(row => "{row.above.join("/")}: {row.name} {row.reading.status.name}") == [
     ": Master ok",
     "Master: Band A ok",

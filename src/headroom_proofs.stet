@@ -16,21 +16,17 @@ proof fn size_of_flat_map<T: Exact, U: Exact>(items: [T], f: fn(T) -> List<U>) {
   claim items.flat_map(f).size == items.sum(item => f(item).size)
 }
 
-proof fn clipping_rows_are_clipping_buses(found: [Row], all: [Place], clip_point: Int) {
-  require are_rows_of(found, all, clip_point)
-  claim found.filter_map(row => clipping_name(row))
-    == all.filter(place => reaches(place.bus, clip_point)).map(place => place.bus.name)
-
-  if found.size > 0 {
-    clipping_rows_are_clipping_buses(found[..found.size - 1], all[..found.size - 1], clip_point)
+proof fn clipping_rows_are_clipping_buses(found: [Row], all: [Place], show: Show) {
+  require found.size == all.size
+  require every at in 0..all.size {
+    found[at].name == all[at].bus.name
+      and (found[at].reading.status == :clips) == ever_reaches(all[at], show, show.clip_point)
   }
-}
 
-proof fn rows_have_the_groups_of_their_buses(found: [Row], all: [Place], clip_point: Int) {
-  require are_rows_of(found, all, clip_point)
-  claim found.flat_map(row => row.channels.filter_map(channel => channel.group)) == group_names(all)
+  claim found.filter_map(row => clipping_name(row))
+    == all.filter(place => ever_reaches(place, show, show.clip_point)).map(place => place.bus.name)
 
   if found.size > 0 {
-    rows_have_the_groups_of_their_buses(found[..found.size - 1], all[..found.size - 1], clip_point)
+    clipping_rows_are_clipping_buses(found[..found.size - 1], all[..found.size - 1], show)
   }
 }

@@ -173,7 +173,8 @@ test "a fader with a decimal point is refused, and isn't taken for hundredths" w
 
     path = save(gig(`{"name":"Vocal","peak":-300,"fader":600}`))
     expect get("{path}/headroom.json").json_at("buses.0")
-      == `{"name":"Master","above":[],"level":300,"headroom":-300,"status":"clips"}`
+      == `{"name":"Master","above":[],"level":300,"headroom":-300,"status":"clips",`
+        + `"set":null,"clips_in":[]}`
   })
 }
 
@@ -234,7 +235,7 @@ test "no number in a show is saved if it has a decimal point, wherever it is" (s
     with scenarios {
   with_server(() => {
     var rng = random.new(seed)
-    show = json.encode_deep(model.random_show(edit rng, [0, 600, 20_000][rng.below(3)]))
+    show = json.encode_deep(model.random_show_with_sets(edit rng, [0, 600, 20_000][rng.below(3)]))
     fields = number_fields(json.parse(show).root(), "")
     path = save(club)
 
@@ -367,11 +368,14 @@ test "the report has each bus's level and headroom, and follows a change to the 
     report = get("{path}/headroom.json")
     expect report.int_at("buses.size") == 3
     expect report.json_at("buses.0")
-      == `{"name":"Master","above":[],"level":-119,"headroom":119,"status":"ok"}`
+      == `{"name":"Master","above":[],"level":-119,"headroom":119,"status":"ok",`
+        + `"set":null,"clips_in":[]}`
     expect report.json_at("buses.1")
-      == `{"name":"Drums","above":["Master"],"level":102,"headroom":-102,"status":"clips"}`
+      == `{"name":"Drums","above":["Master"],"level":102,"headroom":-102,"status":"clips",`
+        + `"set":null,"clips_in":[]}`
     expect report.json_at("buses.2")
-      == `{"name":"Talkback","above":["Master"],"level":null,"headroom":null,"status":"silent"}`
+      == `{"name":"Talkback","above":["Master"],"level":null,"headroom":null,"status":"silent",`
+        + `"set":null,"clips_in":[]}`
 
     _ = anonymous().put(path, festival.replace(`"master"`, `"clip_point": 1800, "master"`))
     expect get("{path}/headroom.json").int_at("buses.1.headroom") == 1_698
@@ -597,6 +601,10 @@ fn label_of(line: model.Line) -> Str {
   if line.level is none { "Silent" } else if line.clips { "CLIPS" } else { "OK" }
 }
 
+fn set_label(least: Int?) -> Str {
+  if (least else return "Silent") <= 0 { "CLIPS" } else { "OK" }
+}
+
 fn expect_json_as_modeled(report: Reply, show: Show, lines: [model.Line]) {
   expect report.int_at("clip_point") == show.clip_point
   expect report.json_at("lone_groups") == json.encode(model.lone_groups(show))
@@ -608,6 +616,18 @@ fn expect_json_as_modeled(report: Reply, show: Show, lines: [model.Line]) {
         .put("level", line.level)
         .put("headroom", line.headroom)
         .put("status", label_of(line).lower_ascii())
+        .put("set", line.set)
+        .put("clips_in", line.clips_in)
+        .finish()
+    })
+
+  expect json.parse(report.body).at("sets").items().map(set => "{set.json()}")
+    == show.sets.map(set => {
+      least = model.least_headroom(show, set)
+      json.object()
+        .put("name", set.name)
+        .put("headroom", least)
+        .put("status", set_label(least).lower_ascii())
         .finish()
     })
 }
@@ -822,6 +842,7 @@ test "buses may share a name, so long as no set changes them" with scenarios {
     reply = anonymous().put(path, with_sets([house, rock, jazz], two_drums))
     expect_field_refused(reply, "sets[2].buses[0].name")
     expect all_reports(path) == reports
+    expect get("{path}/headroom.json").int_at("buses.1.level") == 208
   })
 }
 
@@ -871,5 +892,79 @@ test "a show has at most 30 sets" with scenarios {
     sets = List.filled_by(31, at => "\{\"name\":\"S{at}\"}")
     expect post(with_sets(sets[..30])).status() == 201
     expect_show_refused(with_sets(sets), "sets")
+  })
+}
+
+// Returns the level, the status, the worst set and the clipping sets of each bus in the JSON.
+fn worst_cases(report: Reply) -> List<Text> {
+  json.parse(report.body).at("buses").items().map(bus => {
+    ["name", "level", "status", "set", "clips_in"].map(field => "{bus.at(field).json()}").join(" ")
+  })
+}
+
+test "the JSON gives each bus its worst set, and each set its least headroom" with scenarios {
+  with_server(() => {
+    report = get("{save(with_sets([duo, house, rock]))}/headroom.json")
+    expect worst_cases(report) == [
+      `"Master" -3 "ok" "Duo" []`,
+      `"Drums" 208 "clips" "Rock" ["House","Rock"]`,
+      `"Keys" -400 "ok" "Duo" []`,
+    ]
+
+    expect report.json_at("sets")
+      == `[{"name":"Duo","headroom":3,"status":"ok"},`
+        + `{"name":"House","headroom":-102,"status":"clips"},`
+        + `{"name":"Rock","headroom":-208,"status":"clips"}]`
+    expect report.json_at("lone_groups") == "[]"
+  })
+}
+
+test "the first set wins a tie, and the bare rig doesn't count" with scenarios {
+  with_server(() => {
+    path = save(with_sets([jazz, jazz.replace("Jazz", "Encore")]))
+    expect worst_cases(get("{path}/headroom.json")) == [
+      `"Master" -545 "ok" "Jazz" []`,
+      `"Drums" -498 "ok" "Jazz" []`,
+      `"Keys" null "silent" null []`,
+    ]
+
+    expect sheet_rows(get("{path}/headroom.csv"))[2].starts_with("Drums|Master|-6.00|-4.98|")
+    expect get("{path}/headroom").contains("No bus clips. The least headroom is 4.98 dB.")
+  })
+}
+
+const interval = """
+  \{"name": "Break", "channels": [
+    \{"name": "Vocal", "muted": true},
+    \{"name": "Kick in", "muted": true}, \{"name": "Kick out", "muted": true}]}
+  """
+
+test "a set may silence every bus, and the bare rig counts again once the sets are gone"
+    with scenarios {
+  with_server(() => {
+    path = save(with_sets([interval]))
+    expect get("{path}/headroom").contains("Every bus is silent.")
+    expect get("{path}/headroom.json").json_at("sets")
+      == `[{"name":"Break","headroom":null,"status":"silent"}]`
+
+    expect anonymous().put(path, with_sets([])).status() == 204
+    report = get("{path}/headroom.json")
+    expect report.json_at("sets") == "[]"
+    expect worst_cases(report) == [
+      `"Master" -119 "ok" null []`,
+      `"Drums" 102 "clips" null []`,
+      `"Keys" null "silent" null []`,
+    ]
+    expect sheet_rows(get("{path}/headroom.csv"))[0].split('|').count() == 7
+  })
+}
+
+test "with sets, the reports say what the model does of every bus and set" (seed: u64)
+    with scenarios {
+  with_server(() => {
+    var rng = random.new(seed)
+    show = model.random_show_with_sets(edit rng, [0, 3, 600, 20_000][rng.below(4)])
+    path = save(json.encode_deep(show))
+    expect_json_as_modeled(get("{path}/headroom.json"), show, model.lines(show))
   })
 }

@@ -55,9 +55,43 @@ fn change_trim(edit tree: Bus, change: BusChange) {
 }
 
 // What every report should say of one bus. `feeds_into` has the nearest bus first.
-pub data Line { bus: Bus, feeds_into: List<Text>, level: Int?, headroom: Int?, clips: Bool }
+pub data Line {
+  bus: Bus,
+  feeds_into: List<Text>,
+  level: Int?,
+  headroom: Int?,
+  clips: Bool,
+  set: Text? = none,
+  clips_in: List<Text> = [],
+}
 
+// Does what the engineer did before there were sets: keeps a copy of the show for each band, and
+// looks through them for each bus's worst case.
 pub fn lines(show: Show) -> List<Line> {
+  if show.sets.is_empty() { return rig_lines(show) }
+  copies = show.sets.map(set => lines_in(show, set))
+  List.filled_by(copies[0].size, bus => {
+    highest = copies.filter_map(each => each[bus].level).max()
+    worst = copies.find_where(each => each[bus].level == highest) else panic("some set is worst")
+    var line = copy copies[worst][bus]
+    if highest is not none { line.set = show.sets[worst].name }
+    for at, set in show.sets {
+      if copies[at][bus].clips { line.clips_in.push(set.name) }
+    }
+
+    line
+  })
+}
+
+fn lines_in(show: Show, set: BandSet) -> List<Line> {
+  rig_lines(Show { ..show, master: by_hand(show.master, set) })
+}
+
+pub fn least_headroom(show: Show, set: BandSet) -> Int? {
+  lines_in(show, set).filter_map(line => line.headroom).min()
+}
+
+fn rig_lines(show: Show) -> List<Line> {
   var found = List<Line>()
   var waiting: List<(Bus, List<Text>)> = [(show.master, [])]
   while waiting.pop() is some((bus, feeds_into)) {
@@ -74,7 +108,7 @@ pub fn lines(show: Show) -> List<Line> {
 // Lists the groups that exactly one channel in the show has, in the page's order. Random shows type
 // each group's name in only one way.
 pub fn lone_groups(show: Show) -> List<Text> {
-  channels = lines(show).flat_map(line => line.bus.channels)
+  channels = rig_lines(show).flat_map(line => line.bus.channels)
   var found = List<Text>()
   for channel in channels {
     if channel.group is some(name) and channels.count(other => other.group == name) == 1 {
@@ -165,4 +199,14 @@ pub fn random_show(edit rng: random.Rng, spread: Int) -> Show {
   near_a_bus = rng.choice(levels).map(found => found + rng.below(3) - 1) else 0
   clip_point = if rng.below(4) == 0 { 20_000 } else { near_a_bus.clamp(-20_000, 20_000) }
   Show { name: "Gig", clip_point, master }
+}
+
+// The sets' names aren't in order, so that a tie can't be settled by name.
+pub fn random_show_with_sets(edit rng: random.Rng, spread: Int) -> Show {
+  var show = random_show(edit rng, spread)
+  for at in 0..1 + rng.below(5) {
+    show.sets.push(random_set(edit rng, "Band {rng.below(10)}{at}", show.master, spread))
+  }
+
+  show
 }

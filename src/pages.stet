@@ -44,7 +44,7 @@ pub fn of_show(id: Str, show: Show) -> Html {
   claim before lone_groups_line(names) { headroom.are_lone_groups_of(names, show) }
   claim lone_groups_line called
 
-  rows = headroom.rows(show)
+  rows = headroom.table_of(show).rows
   verdict = headroom.verdict(rows, show)
   var lines = List<Html>()
   for row in rows {
@@ -56,7 +56,7 @@ pub fn of_show(id: Str, show: Show) -> Html {
     <a href="/">All shows</a>
     <h1>{show.name}</h1>
     {verdict_line(verdict)}
-    {lone_groups_line(headroom.lone_groups(rows, show))}
+    {lone_groups_line(headroom.lone_groups(show))}
     <p>Levels are in dB, after each fader or trim. The clip point is {decibels.text(show.clip_point)} dB.
     <a href="/shows/{id}/headroom.csv">Download the table</a></p>
     <div class="scroll"><table>

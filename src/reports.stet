@@ -5,7 +5,7 @@ import server/http { Anyone, Request, Response }
 import server/page
 import server/sheets
 import server/verbs { Verbs }
-import ./headroom { Status }
+import ./headroom { SetReading, Status }
 import ./pages
 import ./rig { Show }
 import ./sheet
@@ -30,30 +30,48 @@ fn as_page(_: Anyone, request: Request, id: Str) -> Response {
   )
 }
 
-data BusReport { name: Text, above: List<Text>, level: Int?, headroom: Int?, status: Status }
+data BusReport {
+  name: Text,
+  above: List<Text>,
+  level: Int?,
+  headroom: Int?,
+  status: Status,
+  set: Text?,
+  clips_in: List<Text>,
+}
+
 BusReport is Json { writes_null = true }
 
-data Report is Json { name: Text, clip_point: Int, buses: List<BusReport>, lone_groups: List<Text> }
+data Report is Json {
+  name: Text,
+  clip_point: Int,
+  buses: List<BusReport>,
+  lone_groups: List<Text>,
+  sets: List<SetReading>,
+}
 
 fn report_of(show: Show) -> Report {
   claim never panics except ["deep recursion"]
   claim terminates
   claim headroom.are_lone_groups_of(result.lone_groups, show)
 
-  rows = headroom.rows(show)
-  buses = rows.map(row => BusReport {
+  found = headroom.table_of(show)
+  buses = found.rows.map(row => BusReport {
     name: row.name,
     above: row.above,
     level: row.reading.level,
     headroom: row.reading.headroom,
     status: row.reading.status,
+    set: row.set,
+    clips_in: row.clips_in,
   })
 
   Report {
     name: show.name,
     clip_point: show.clip_point,
     buses,
-    lone_groups: headroom.lone_groups(rows, show),
+    lone_groups: headroom.lone_groups(show),
+    sets: found.sets,
   }
 }
 

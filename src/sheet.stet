@@ -15,7 +15,7 @@ pub fn of_show(show: Show) -> csv.Writer {
   sheet.write_row([
     "Bus", "Feeds into", "Trim (dB)", "Level (dB)", "Clip point (dB)", "Headroom (dB)", "Status",
   ])
-  for row in headroom.rows(show) {
+  for row in headroom.table_of(show).rows {
     sheet.write_row([
       row.name,
       row.above.reversed().join(" > "),
