@@ -632,11 +632,16 @@ fn expect_json_as_modeled(report: Reply, show: Show, lines: [model.Line]) {
     })
 }
 
+fn set_cells(show: Show, line: model.Line) -> Text {
+  if show.sets.is_empty() { "" } else { "|{line.set else ""}|{line.clips_in.join(", ")}" }
+}
+
 fn expect_sheet_as_modeled(download: Reply, show: Show, lines: [model.Line]) {
   expect sheet_rows(download)[1..] == lines.map(line => {
     "{line.bus.name}|{line.feeds_into.join(" > ")}|{in_decibels(line.bus.trim)}|"
       + "{in_decibels(line.level)}|{in_decibels(show.clip_point)}|{in_decibels(line.headroom)}|"
       + label_of(line)
+      + set_cells(show, line)
   })
 }
 
@@ -959,12 +964,34 @@ test "a set may silence every bus, and the bare rig counts again once the sets a
   })
 }
 
+test "the sheet names each bus's worst set, and those in which it clips" with scenarios {
+  with_server(() => {
+    expect sheet_rows(get("{save(with_sets([duo, house, rock]))}/headroom.csv")) == [
+      "Bus|Feeds into|Trim (dB)|Level (dB)|Clip point (dB)|Headroom (dB)|Status|Set|Clips in",
+      "Master||-3.00|-0.03|0.00|0.03|OK|Duo|",
+      "Drums|Master|0.00|2.08|0.00|-2.08|CLIPS|Rock|House, Rock",
+      "Keys|Master|0.00|-4.00|0.00|4.00|OK|Duo|",
+    ]
+  })
+}
+
+test "a set's name is guarded in the sheet, as a bus's is" with scenarios {
+  name = each("+44 & <Co>", "=1+1", "@home", "-5", "1975-01-02")
+  with_server(() => {
+    show = with_sets([rock.replace("Rock", name)], gig_rig.replace("Drums", name))
+    expect sheet_rows(get("{save(show)}/headroom.csv"))[2]
+      == "'{name}|Master|0.00|2.08|0.00|-2.08|CLIPS|'{name}|'{name}"
+  })
+}
+
 test "with sets, the reports say what the model does of every bus and set" (seed: u64)
     with scenarios {
   with_server(() => {
     var rng = random.new(seed)
     show = model.random_show_with_sets(edit rng, [0, 3, 600, 20_000][rng.below(4)])
     path = save(json.encode_deep(show))
-    expect_json_as_modeled(get("{path}/headroom.json"), show, model.lines(show))
+    lines = model.lines(show)
+    expect_sheet_as_modeled(get("{path}/headroom.csv"), show, lines)
+    expect_json_as_modeled(get("{path}/headroom.json"), show, lines)
   })
 }

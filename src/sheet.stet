@@ -11,12 +11,29 @@ pub fn of_show(show: Show) -> csv.Writer {
   claim never panics except ["deep recursion"]
   claim terminates
 
-  var sheet = csv.Writer.for_people(',', [:words, :words])
-  sheet.write_row([
+  // Names are :words, so that a spreadsheet takes none for a formula, a number or a date.
+  formats: List<csv.ColumnFormat> = [
+    :words,
+    :words,
+    :general,
+    :general,
+    :general,
+    :general,
+    :general,
+    :words,
+    :words,
+  ]
+  var sheet = csv.Writer.for_people(',', formats)
+
+  // The last two columns are only for a show that has sets.
+  width = if show.sets.is_empty() { 7 } else { 9 }
+  headings: List<Text> = [
     "Bus", "Feeds into", "Trim (dB)", "Level (dB)", "Clip point (dB)", "Headroom (dB)", "Status",
-  ])
+    "Set", "Clips in",
+  ]
+  sheet.write_row(headings[..width])
   for row in headroom.table_of(show).rows {
-    sheet.write_row([
+    cells: List<Text> = [
       row.name,
       row.above.reversed().join(" > "),
       decibels.text(row.trim),
@@ -24,7 +41,10 @@ pub fn of_show(show: Show) -> csv.Writer {
       decibels.text(show.clip_point),
       number_cell(row.reading.headroom),
       row.reading.status.label,
-    ])
+      row.set else "",
+      row.clips_in.join(", "),
+    ]
+    sheet.write_row(cells[..width])
   }
 
   sheet
