@@ -645,10 +645,10 @@ fn expect_sheet_as_modeled(download: Reply, show: Show, lines: [model.Line]) {
   })
 }
 
-fn modeled_page_rows(line: model.Line) -> List<Text> {
+fn modeled_page_rows(show: Show, line: model.Line) -> List<Text> {
   indent = "..".repeat(line.feeds_into.size)
   bus_row = "{indent}{line.bus.name}||{in_decibels(line.bus.trim)}|{in_decibels(line.level, "–")}|"
-    + "{in_decibels(line.headroom, "–")}|{label_of(line)}"
+    + "{in_decibels(line.headroom, "–")}|{label_of(line)}{set_cells(show, line)}"
   [bus_row] + line.bus.channels.map(channel => {
     level = if channel.muted { "–" } else { in_decibels(channel.peak + channel.fader) }
     note = match channel.group {
@@ -657,6 +657,7 @@ fn modeled_page_rows(line: model.Line) -> List<Text> {
     }
 
     "{indent}..{channel.name}|{in_decibels(channel.peak)}|{in_decibels(channel.fader)}|{level}||{note}"
+      + if show.sets.is_empty() { "" } else { "||" }
   })
 }
 
@@ -680,10 +681,11 @@ fn modeled_warning(names: [Text]) -> Text {
 
 fn expect_page_as_modeled(page: Reply, show: Show, lines: [model.Line]) {
   warning = modeled_warning(model.lone_groups(show))
-  expect page.body.contains("{modeled_verdict(lines)}\n{warning}\n<p>Levels are in dB")
+  next = if show.sets.is_empty() { "\n<p>Levels are in dB" } else { "<ul class='sets'>" }
+  expect page.body.contains("{modeled_verdict(lines)}\n{warning}{next}")
   expect page.body.count("class='verdict") == 1 and page.body.contains(modeled_verdict(lines))
   expect page.contains("The clip point is {in_decibels(show.clip_point)} dB.")
-  expect page_rows(page) == lines.flat_map(line => modeled_page_rows(line))
+  expect page_rows(page) == lines.flat_map(line => modeled_page_rows(show, line))
 
   // A row's class gives it its color.
   classes = page.body.split_text(`<tr class="bus `).map(row => "{row.cut('"').0}")
@@ -984,6 +986,64 @@ test "a set's name is guarded in the sheet, as a bus's is" with scenarios {
   })
 }
 
+fn set_items(page: Reply) -> List<Block> {
+  styles.blocks_of(page.body).filter(block => block.classes.has("set"))
+}
+
+test "the page lists the sets, and shows each bus with its worst set's channels" with scenarios {
+  with_server(() => {
+    page = get("{save(with_sets([duo, house, rock, interval]))}/headroom")
+    expect page.contains("1 bus will clip: Drums.")
+    expect set_items(page).map(item => item.text) == [
+      "Duo|: 0.03 dB of headroom, |OK",
+      "House|: -1.02 dB of headroom, |CLIPS",
+      "Rock|: -2.08 dB of headroom, |CLIPS",
+      "Break|: |Silent",
+    ]
+
+    expect page.body.contains("<th>Status</th><th>Set</th><th>Clips in</th></tr>")
+    expect page_rows(page) == [
+      "Master||-3.00|-0.03|0.03|OK|Duo|",
+      "..Vocal|2.00|0.00|2.00||||",
+      "..Drums||0.00|2.08|-2.08|CLIPS|Rock|House, Rock",
+      "....Kick in|-1.00|-2.00|-3.00||Group: kick||",
+      "....Kick out|-5.00|0.00|-5.00||Group: kick||",
+      "..Keys||0.00|-4.00|4.00|OK|Duo|",
+      "....Synth|-4.00|0.00|-4.00||||",
+    ]
+  })
+}
+
+test "a bus that's silent in every set shows the first set's trim and channels" with scenarios {
+  with_server(() => {
+    first = `{"name":"First","channels":[{"name":"Synth","peak":100}],`
+      + `"buses":[{"name":"Keys","trim":-200}]}`
+    expect page_rows(get("{save(with_sets([first, house]))}/headroom"))[5..]
+      == ["..Keys||-2.00|–|–|Silent||", "....Synth|1.00|0.00|–||Muted||"]
+  })
+}
+
+test "the page of a show with no sets has no trace of them" with scenarios {
+  with_server(() => {
+    page = get("{save(with_sets([]))}/headroom").body
+    expect page.contains("<th>Status</th></tr>")
+    expect page.count("<style>") == 1 and not page.contains("<ul")
+  })
+}
+
+fn expect_set_list_as_modeled(page: Reply, show: Show) {
+  items = set_items(page)
+  expect items.size == show.sets.size
+  for at, set in show.sets {
+    least = model.least_headroom(show, set)
+    headroom = if least is none { "" } else { "{in_decibels(least)} dB of headroom, " }
+    label = set_label(least)
+    expect items[at].text == "{set.name}|: {headroom}|{label}"
+    expect if label == "CLIPS" { is_all_red(items[at]) } else { not items[at].shows(:red) }
+    expect items[at].shows(:green) == (label == "OK")
+  }
+}
+
 test "with sets, the reports say what the model does of every bus and set" (seed: u64)
     with scenarios {
   with_server(() => {
@@ -991,6 +1051,10 @@ test "with sets, the reports say what the model does of every bus and set" (seed
     show = model.random_show_with_sets(edit rng, [0, 3, 600, 20_000][rng.below(4)])
     path = save(json.encode_deep(show))
     lines = model.lines(show)
+    page = get("{path}/headroom")
+    expect_page_as_modeled(page, show, lines)
+    expect_colors_as_modeled(page, lines)
+    expect_set_list_as_modeled(page, show)
     expect_sheet_as_modeled(get("{path}/headroom.csv"), show, lines)
     expect_json_as_modeled(get("{path}/headroom.json"), show, lines)
   })

@@ -1,24 +1,30 @@
 // The HTML of the list of shows, and of each show's bus tree.
 import markup
 import ./decibels
-import ./headroom { Row, Verdict }
+import ./headroom { Row, SetReading, Verdict }
 import ./levels
 import ./rig { Channel, Show }
 import ./shows { Listing }
 
 const style: Html = embed "style.html"
 
-fn document(title: Str, body: Html) -> Html {
+const set_style: Html = embed "set_style.html"
+
+fn document(title: Str, body: Html, has_sets: Bool = false) -> Html {
   """
     <!doctype html>
     <html lang="en">
     <meta charset="utf-8">
     <meta name="viewport" content="width=device-width, initial-scale=1">
     <title>{title}</title>
-    {style}
+    {style}{only_if(has_sets, set_style)}
     {body}
     </html>
     """
+}
+
+fn only_if(is_wanted: Bool, piece: Html) -> Html {
+  if is_wanted { piece } else { "" }
 }
 
 pub fn of_listing(listing: Listing) -> Html {
@@ -44,26 +50,31 @@ pub fn of_show(id: Str, show: Show) -> Html {
   claim before lone_groups_line(names) { headroom.are_lone_groups_of(names, show) }
   claim lone_groups_line called
 
-  rows = headroom.table_of(show).rows
-  verdict = headroom.verdict(rows, show)
+  found = headroom.table_of(show)
+  verdict = headroom.verdict(found.rows, show)
+  has_sets = not show.sets.is_empty()
   var lines = List<Html>()
-  for row in rows {
-    lines.push(bus_line(row))
-    for channel in row.channels { lines.push(channel_line(channel, row.above.size + 1)) }
+  for row in found.rows {
+    lines.push(bus_line(row, has_sets))
+    for channel in row.channels {
+      lines.push(channel_line(channel, row.above.size + 1, has_sets))
+    }
   }
 
-  document(show.name, """
+  set_headings = only_if(has_sets, "<th>Set</th><th>Clips in</th>")
+  body: Html = """
     <a href="/">All shows</a>
     <h1>{show.name}</h1>
     {verdict_line(verdict)}
-    {lone_groups_line(headroom.lone_groups(show))}
+    {lone_groups_line(headroom.lone_groups(show))}{only_if(has_sets, set_list(id, found.sets))}
     <p>Levels are in dB, after each fader or trim. The clip point is {decibels.text(show.clip_point)} dB.
     <a href="/shows/{id}/headroom.csv">Download the table</a></p>
     <div class="scroll"><table>
-    <thead><tr><th>Bus or channel</th><th>Peak</th><th>Fader or trim</th><th>Level</th><th>Headroom</th><th>Status</th></tr></thead>
+    <thead><tr><th>Bus or channel</th><th>Peak</th><th>Fader or trim</th><th>Level</th><th>Headroom</th><th>Status</th>{set_headings}</tr></thead>
     <tbody>{lines}</tbody>
     </table></div>
-    """)
+    """
+  document(show.name, body, has_sets)
 }
 
 fn verdict_line(verdict: Verdict) -> Html {
@@ -84,21 +95,35 @@ fn lone_groups_line(names: [Text]) -> Html {
   "<p class='warning'>{count} only one channel: {names.join(", ")}. Check the spelling.</p>"
 }
 
-fn bus_line(row: Row) -> Html {
+fn set_list(id: Str, sets: [SetReading]) -> Html {
+  var items = List<Html>()
+  for set in sets {
+    least = if set.headroom is some(left) { "{decibels.text(left)} dB of headroom, " } else { "" }
+    link: Html = "<a href='/shows/{id}/headroom?set={set.name}'>{set.name}</a>"
+    reading: Html = "<span>: {least}</span><span class='status'>{set.status.label}</span>"
+    items.push("<li class='set {set.status.name}'>{link}{reading}</li>")
+  }
+
+  "<ul class='sets'>{items}</ul>"
+}
+
+fn bus_line(row: Row, has_sets: Bool) -> Html {
   reading = row.reading
+  set_cells = only_if(has_sets, "<td>{row.set else ""}</td><td>{row.clips_in.join(", ")}</td>")
   """
     <tr class="bus {reading.status.name}"><th scope="row">{indent(row.above.size)}{row.name}</th>
-    <td></td><td>{decibels.text(row.trim)}</td><td>{number(reading.level)}</td><td>{number(reading.headroom)}</td><td>{reading.status.label}</td></tr>
+    <td></td><td>{decibels.text(row.trim)}</td><td>{number(reading.level)}</td><td>{number(reading.headroom)}</td><td>{reading.status.label}</td>{set_cells}</tr>
     """
 }
 
-fn channel_line(channel: Channel, depth: Int) -> Html {
+fn channel_line(channel: Channel, depth: Int, has_sets: Bool) -> Html {
+  set_cells = only_if(has_sets, "<td></td><td></td>")
   var notes = List<Text>()
   if channel.muted { notes.push("Muted") }
   if channel.group is some(group) { notes.push("Group: {group}") }
   """
     <tr class="channel"><th scope="row">{indent(depth)}{channel.name}</th>
-    <td>{decibels.text(channel.peak)}</td><td>{decibels.text(channel.fader)}</td><td>{number(levels.of_channel(channel))}</td><td></td><td>{notes.join(". ")}</td></tr>
+    <td>{decibels.text(channel.peak)}</td><td>{decibels.text(channel.fader)}</td><td>{number(levels.of_channel(channel))}</td><td></td><td>{notes.join(". ")}</td>{set_cells}</tr>
     """
 }
 

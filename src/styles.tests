@@ -10,7 +10,7 @@ pub type Hue = red | green | yellow | other
 // How some text looks. `border` is that of the nearest element around it that has one.
 pub data Look { text: Hue = :other, background: Hue = :other, border: Hue = :other }
 
-// A paragraph or a table's row, with the look of each piece of text in it.
+// A paragraph, a list's item or a table's row, with the look of each piece of text in it.
 pub data Block { classes: List<Text>, text: Text = "", looks: List<Look> = [] }
 
 data Element {
@@ -21,8 +21,8 @@ data Element {
   text: Text = "",
 }
 
-// `steps` is a selector, split at its spaces.
-data Rule { steps: List<Text>, weight: Int, property: Text, hue: Hue }
+// `steps` is a selector, split at its spaces. `hue` is none if it's inherited.
+data Rule { steps: List<Text>, weight: Int, property: Text, hue: Hue? }
 
 // A pale tint counts too. Orange counts as yellow.
 fn hue_of(color: Color) -> Hue {
@@ -64,12 +64,13 @@ fn rules_of(sheet: Str) -> List<Rule> {
     (selectors, declarations) = written.cut('{')
     for declaration in (declarations else continue).split(';') {
       (property, value) = declaration.trim().cut(':')
-      color =
-        (value else continue).words().filter_map(word => colors.parse(word)).first() else continue
+      words = (value else continue).words().list()
+      hue = words.filter_map(word => colors.parse(word)).first().map(color => hue_of(color))
+      if hue is none and not words.has("inherit") { continue }
       if declaration.has('!') { panic("a declaration is marked as important") }
       for selector in selectors.split(',') {
         steps = selector.words().map(step => "{step}")
-        found.push(Rule { steps, weight: specificity.of(selector), property, hue: hue_of(color) })
+        found.push(Rule { steps, weight: specificity.of(selector), property, hue })
       }
     }
   }
@@ -77,7 +78,7 @@ fn rules_of(sheet: Str) -> List<Rule> {
   found.sorted_by(rule => rule.weight)
 }
 
-const name_byte = ascii_set_where(c => c is 'a'..='z' | '0'..='9' | '-')
+const name_byte = ascii_set_where(c => c is 'a'..='z' | '0'..='9' | '-' | '(' | ')')
 
 // True if the element fits one step of a selector, such as "td.over:last-child".
 fn fits(all: [Element], at: Int, step: Str) -> Bool {
@@ -90,6 +91,10 @@ fn fits(all: [Element], at: Int, step: Str) -> Bool {
     is_met = match step[start..end] {
       ":first-child" => element.parent is some(parent) and all[parent].children.first() == at
       ":last-child" => element.parent is some(parent) and all[parent].children.last() == at
+      pseudo if pseudo.strip_prefix(":nth-child(") is some(rest) => {
+        place = rest.trim_suffix(")").to_int() else panic("unknown selector")
+        element.parent is some(parent) and all[parent].children.get(place - 1) == at
+      }
       else => element.classes.has(step[start..end].strip_prefix(".") else panic("unknown selector"))
     }
 
@@ -110,24 +115,25 @@ fn is_selected(all: [Element], at: Int, steps: [Text]) -> Bool {
   left == 0
 }
 
-// Returns the page's paragraphs and rows, in order.
+// Returns the page's paragraphs, items and rows, in order.
 pub fn blocks_of(page: Str) -> List<Block> {
   all = elements_of(page)
   rules = rules_of(all.filter(each => each.tag == "style").map(each => "{each.text}").join("\n"))
   var found = List<Block>(), looks = List<Look>(), is_in_block = List<Bool>()
   for at, element in all {
-    var look = if element.parent is some(parent) { looks[parent] } else { Look {} }
+    inherited = if element.parent is some(parent) { looks[parent] } else { Look {} }
+    var look = inherited
     for rule in rules {
       if not is_selected(all, at, rule.steps) { continue }
       match rule.property.cut('-').0 {
-        "color" => look.text = rule.hue
-        "background" => look.background = rule.hue
-        "border" => look.border = rule.hue
+        "color" => look.text = rule.hue else inherited.text
+        "background" => look.background = rule.hue else inherited.background
+        "border" => look.border = rule.hue else inherited.border
         else => panic("unknown use of a color")
       }
     }
 
-    is_block = element.tag is "p" | "tr"
+    is_block = element.tag is "p" | "li" | "tr"
     if is_block { found.push(Block { classes: element.classes }) }
     looks.push(look)
     is_in_block.push(is_block or (element.parent is some(parent) and is_in_block[parent]))
