@@ -1,6 +1,7 @@
 // These tests run the real server on a simulated network, disk and clock.
 import csv
 import fake_net
+import html
 import json
 import random
 import system { FakeDisk, FakeEnv }
@@ -963,6 +964,7 @@ test "a set may silence every bus, and the bare rig counts again once the sets a
       `"Keys" null "silent" null []`,
     ]
     expect sheet_rows(get("{path}/headroom.csv"))[0].split('|').count() == 7
+    expect get("{path}/headroom?set=Break").status() == 404
   })
 }
 
@@ -1057,5 +1059,104 @@ test "with sets, the reports say what the model does of every bus and set" (seed
     expect_set_list_as_modeled(page, show)
     expect_sheet_as_modeled(get("{path}/headroom.csv"), show, lines)
     expect_json_as_modeled(get("{path}/headroom.json"), show, lines)
+  })
+}
+
+// Lists where each of the page's links leads, in order.
+fn links_of(page: Reply) -> List<Text> {
+  var found = List<Text>()
+  for token in html.tokens(page.body) {
+    if token is :start(tag) and tag.get("href") is some(address) { found.push(address) }
+  }
+
+  found
+}
+
+test "one set has reports of its own, and its page leads to its sheet and the whole show"
+    with scenarios {
+  with_server(() => {
+    path = save(with_sets([duo, house, rock]))
+    report = get("{path}/headroom.json?set=Duo")
+    expect worst_cases(report)
+      == [`"Master" -3 "ok" "Duo" []`, `"Drums" null "silent" null []`, `"Keys" -400 "ok" "Duo" []`]
+    expect report.json_at("sets") == `[{"name":"Duo","headroom":3,"status":"ok"}]`
+
+    expect worst_cases(get("{path}/headroom.json?set=House")) == [
+      `"Master" -119 "ok" "House" []`,
+      `"Drums" 102 "clips" "House" ["House"]`,
+      `"Keys" null "silent" null []`,
+    ]
+
+    page = get("{path}/headroom?set=Duo")
+    expect page.body.contains("<h1>Gig: Duo</h1>")
+    expect page.contains("No bus clips. The least headroom is 0.03 dB.")
+    links = links_of(page)
+    expect links
+      == ["/", "{path}/headroom", "{path}/headroom?set=Duo", "{path}/headroom.csv?set=Duo"]
+    expect sheet_rows(get(links[3]))[2] == "Drums|Master|0.00||0.00||Silent||"
+  })
+}
+
+test "an unknown or empty set gets 404 from every report" with scenarios {
+  with_server(() => {
+    (path, bare) = (save(with_sets([duo, house])), save(with_sets([])))
+    for kind in ["", ".csv", ".json"] {
+      for query in ["set=duo", "set=", "set", "set=Duo%20", "set={"x".repeat(81)}"] {
+        expect get("{path}/headroom{kind}?{query}").status() == 404
+        expect get("{bare}/headroom{kind}?{query}").status() == 404
+      }
+    }
+  })
+}
+
+test "whatever a set's name, the page shows it as text, and its links lead to that set"
+    with scenarios {
+  name = each(
+    "+44 & <Co>",
+    "a&set=House",
+    "50% #1?",
+    "%41",
+    `AC/DC's "live"`,
+    " House ",
+    "Işık 🎸",
+    "two\r\nlines",
+    "a\tb",
+    "a\u{0}b",
+    "null",
+    "🎸".repeat(80),
+  )
+  with_server(() => {
+    whole = get("{save(with_sets([house, rock.replace(`"Rock"`, json.quote(name))]))}/headroom")
+    own = get(links_of(whole)[2])
+    expect own.status() == 200 and set_items(own).size == 1
+    expect page_rows(own)[2].starts_with("..Drums||0.00|2.08|-2.08|CLIPS|")
+    expect not whole.body.contains("<Co>") and not own.body.contains("<Co>")
+    if not name.chars.any(char => char.is_unsafe_to_print()) {
+      expect set_items(whole)[1].text.starts_with("{name}|")
+    }
+
+    expect get(links_of(own)[3]).body.contains("-2.08")
+  })
+}
+
+test "a set's reports are those of a show with that set alone, and match its changes made by hand" (
+  seed: u64,
+) with scenarios {
+  with_server(() => {
+    var rng = random.new(seed)
+    show = model.random_show_with_sets(edit rng, [3, 600, 20_000][rng.below(3)])
+    set = show.sets[rng.below(show.sets.size)]
+    path = save(json.encode_deep(show))
+    query = "?set={set.name.percent_encode()}"
+
+    alone = save(json.encode_deep(Show { ..show, sets: [set] }))
+    expect all_reports(path, query)[1..] == all_reports(alone)[1..]
+    expect page_rows(get("{path}/headroom{query}")) == page_rows(get("{alone}/headroom"))
+
+    by_hand =
+      save(json.encode_deep(Show { ..show, master: model.by_hand(show.master, set), sets: [] }))
+    expect sheet_rows(get("{path}/headroom.csv{query}"))
+        .map(row => row.split('|').list()[..7].join("|"))
+      == sheet_rows(get("{by_hand}/headroom.csv"))
   })
 }

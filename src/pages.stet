@@ -42,7 +42,8 @@ pub fn of_listing(listing: Listing) -> Html {
   document("Shows", "<h1>Shows</h1><ul>{items}</ul>{note}")
 }
 
-pub fn of_show(id: Str, show: Show) -> Html {
+// `chosen` names the set, if this is the page of one set and not of the whole show.
+pub fn of_show(id: Str, show: Show, chosen: Text?) -> Html {
   claim never panics except ["deep recursion"]
   claim terminates
   claim before verdict_line(verdict) { headroom.is_verdict_of(verdict, show) }
@@ -61,20 +62,29 @@ pub fn of_show(id: Str, show: Show) -> Html {
     }
   }
 
+  title = if chosen is some(name) { "{show.name}: {name}" } else { "{show.name}" }
+  way_back = only_if(chosen is not none, " · <a href='/shows/{id}/headroom'>The whole show</a>")
   set_headings = only_if(has_sets, "<th>Set</th><th>Clips in</th>")
   body: Html = """
-    <a href="/">All shows</a>
-    <h1>{show.name}</h1>
+    <a href="/">All shows</a>{way_back}
+    <h1>{title}</h1>
     {verdict_line(verdict)}
     {lone_groups_line(headroom.lone_groups(show))}{only_if(has_sets, set_list(id, found.sets))}
     <p>Levels are in dB, after each fader or trim. The clip point is {decibels.text(show.clip_point)} dB.
-    <a href="/shows/{id}/headroom.csv">Download the table</a></p>
+    {download_link(id, chosen)}</p>
     <div class="scroll"><table>
     <thead><tr><th>Bus or channel</th><th>Peak</th><th>Fader or trim</th><th>Level</th><th>Headroom</th><th>Status</th>{set_headings}</tr></thead>
     <tbody>{lines}</tbody>
     </table></div>
     """
-  document(show.name, body, has_sets)
+  document(title, body, has_sets)
+}
+
+fn download_link(id: Str, chosen: Text?) -> Html {
+  match chosen {
+    some(name) => "<a href=\"/shows/{id}/headroom.csv?set={name}\">Download the table</a>"
+    none => "<a href=\"/shows/{id}/headroom.csv\">Download the table</a>"
+  }
 }
 
 fn verdict_line(verdict: Verdict) -> Html {

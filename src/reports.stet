@@ -10,7 +10,7 @@ import ./pages
 import ./rig { Show }
 import ./sheet
 import ./shows
-import ./state { database }
+import ./state { State, database }
 
 pub fn add_routes(edit router: http.Router<()>) {
   router.read("GET /", front_page)
@@ -23,11 +23,21 @@ fn front_page(caller: Anyone, request: Request, cursor: shows.Cursor) -> Respons
   page.html(200, pages.of_listing(shows.list(caller, request, cursor)))
 }
 
-fn as_page(_: Anyone, request: Request, id: Str) -> Response {
-  database.read(
-    request,
-    state => page.html(200, pages.of_show(id, error.found(state.shows.get(id)))),
-  )
+// An empty `set` is a name that no set has, and doesn't mean the whole show.
+data Choice { set: Text? = none }
+Choice is http.Query { null_is_none = false }
+
+// Returns the show, with only the chosen set if there is one.
+fn chosen_show(state: State, id: Str, choice: Choice) -> Show {
+  show = error.found(state.shows.get(id))
+  name = choice.set else return show
+  Show { ..show, sets: [error.found(show.sets.first_where(set => set.name == name))] }
+}
+
+fn as_page(_: Anyone, request: Request, id: Str, choice: Choice) -> Response {
+  database.read(request, state => {
+    page.html(200, pages.of_show(id, chosen_show(state, id, choice), choice.set))
+  })
 }
 
 data BusReport {
@@ -75,13 +85,13 @@ fn report_of(show: Show) -> Report {
   }
 }
 
-fn as_json(_: Anyone, request: Request, id: Str) -> Report {
-  database.read(request, state => report_of(error.found(state.shows.get(id))))
+fn as_json(_: Anyone, request: Request, id: Str, choice: Choice) -> Report {
+  database.read(request, state => report_of(chosen_show(state, id, choice)))
 }
 
-fn as_sheet(_: Anyone, request: Request, id: Str) -> Response {
+fn as_sheet(_: Anyone, request: Request, id: Str, choice: Choice) -> Response {
   database.read(request, state => {
-    show = error.found(state.shows.get(id))
+    show = chosen_show(state, id, choice)
     sheets.download("{show.name} headroom.csv", sheet.of_show(show))
   })
 }
