@@ -22,9 +22,25 @@ fn visible(text: Str) -> Text {
 }
 
 // This stands for `key` in claims. The `returns` only leaves out running out of memory.
-spec fn key_of(name: Text) -> Text {
+pub spec fn key_of(name: Text) -> Text {
   if not key(name) returns _ { return "" }
   key(name)
+}
+
+// Keys that have been worked out already. That's the slow part of mixing a rig, so a show's sets
+// share them.
+pub type Keys { by_name: Map<Text, Text> }
+  claim every name, known in @by_name { known == key_of(name) and known.size > 0 }
+
+pub fn Keys.new(names: [Text] = []) -> Keys {
+  Keys { by_name: Map.of(names, name => (name, key(name))) }
+}
+
+// Returns the key of any name, whether or not it was worked out before.
+pub fn Keys.of(self, name: Text) -> Text {
+  claim result == key_of(name) and result.size > 0
+
+  @by_name.get(name) else key(name)
 }
 
 spec fn is_lone(name: Text, names: [Text]) -> Bool {

@@ -2,7 +2,7 @@
 part headroom_proofs, worst_sets
 
 import json { Json }
-import ./groups
+import ./groups { Keys }
 import ./levels { Levels }
 import ./mixing
 import ./rig { BandSet, Bus, Channel, Setting, Show }
@@ -84,7 +84,7 @@ spec fn are_rows_of(found: [Row], wanted: [Place], clip_point: Int) -> Bool {
 }
 
 // Returns a row for each bus of one rig.
-fn rows(master: Bus, clip_point: Setting) -> List<Row> {
+fn rows(master: Bus, clip_point: Setting, keys: Keys) -> List<Row> {
   proved require rig.is_within_limits(master)
   claim never panics except ["deep recursion"]
   claim terminates
@@ -94,7 +94,7 @@ fn rows(master: Bus, clip_point: Setting) -> List<Row> {
   // A bus isn't mixed again for each one above it, which would make a deep show slow.
   claim mixing.mix.calls.size <= rig.buses_in(master)
 
-  rows_from(master, levels.of_bus(master), [], clip_point)
+  rows_from(master, levels.of_bus(master, keys), [], clip_point)
 }
 
 fn rows_from(bus: Bus, mixed: Levels, above: [Text], clip_point: Setting) -> List<Row> {

@@ -3,7 +3,7 @@ fn bus_at(peak: Setting) -> Bus {
 }
 
 fn reading_for(bus: Bus, clip_point: Setting) -> Reading {
-  reading_of(levels.of_bus(bus), bus, clip_point)
+  reading_of(levels.of_bus(bus, Keys()), bus, clip_point)
 }
 
 test "a bus clips once it reaches the clip point" {
@@ -25,7 +25,7 @@ test "a bus that's over by too little to show still clips" {
 test "each bus has a row, in the order of the tree, even if it shares its name" {
   first = Bus { name: "Band A", trim: -200, buses: [bus_at(100)] }
   second = Bus { name: "Band B", buses: [Bus { name: "Bus" }] }
-  found = rows(Bus { name: "Master", buses: [first, second] }, 0)
+  found = rows(Bus { name: "Master", buses: [first, second] }, 0, Keys())
   expect found.map(row => "{row.above.join("/")}: {row.name} {row.reading.status.name}") == [
     ": Master ok",
     "Master: Band A ok",

@@ -3,7 +3,7 @@ part levels_proofs
 
 import ./addition { Source }
 import ./decibels
-import ./groups
+import ./groups { Keys }
 import ./mixing { Feed }
 import ./rig { Bus, Channel, is_within_limits }
 
@@ -22,13 +22,13 @@ pub data Levels { level: Level?, inner: List<Levels> }
 pub type Level = Int where -(1 << 40) <= it <= 1 << 40
 
 // Returns the levels of the bus and of all those that feed it, at any depth.
-pub fn of_bus(bus: Bus) -> Levels {
+pub fn of_bus(bus: Bus, keys: Keys) -> Levels {
   proved require is_within_limits(bus)
   claim never panics except ["deep recursion"]
   claim are_levels_of(result, bus)
   claim mixing.mix.calls.size <= rig.buses_in(bus)
 
-  bus_output(bus).levels
+  bus_output(bus, keys).levels
 }
 
 // This stands for the level that `of_bus` gives the bus itself, in other modules' claims.
@@ -45,22 +45,22 @@ pub spec fn are_levels_of(found: Levels, bus: Bus) -> Bool {
     and every at in 0..bus.buses.size { are_levels_of(found.inner[at], bus.buses[at]) }
 }
 
-fn channel_output(channel: Channel) -> Feed? {
+fn channel_output(channel: Channel, keys: Keys) -> Feed? {
+  claim identical(result, feed_of(channel))
+
   if channel.muted { return none }
-  group: Text = if channel.group is some(name) { groups.key(name) } else { "" }
+  group: Text = if channel.group is some(name) { keys.of(name) } else { "" }
   Feed.of_channel(group, channel.peak + channel.fader)
 }
 
-fn channel_outputs(channels: [Channel]) -> List<Feed> {
-  claim every channel in channels { channel_output(channel) returns _ }
-  claim identical(result, channels.filter_map(channel_output))
+fn channel_outputs(channels: [Channel], keys: Keys) -> List<Feed> {
+  claim identical(result, channels.filter_map(feed_of))
 
-  channels.filter_map(channel_output)
+  channels.filter_map(channel => channel_output(channel, keys))
 }
 
-fn inputs_of(channels: [Channel], inner: [Feed?]) -> List<Feed> {
-  claim every channel in channels { channel_output(channel) returns _ }
-  claim identical(result, channels.filter_map(channel_output) + inner.filter_map(feed => feed))
+fn inputs_of(channels: [Channel], inner: [Feed?], keys: Keys) -> List<Feed> {
+  claim identical(result, feeds_into(channels, inner))
   claim result.sum(feed => feed.signal_count())
     <= channels.size + inner.sum(feed => signals_in(feed))
   claim every limit in 40_000..=1 << 40 {
@@ -69,17 +69,18 @@ fn inputs_of(channels: [Channel], inner: [Feed?]) -> List<Feed> {
     }
   }
 
-  own = channel_outputs(channels)
+  own = channel_outputs(channels, keys)
   proof silent_buses_add_no_signals(inner)
   own + inner.filter_map(feed => feed)
 }
 
 // Mixes a bus's own channels with what the buses inside it send.
-fn mix_bus(channels: [Channel], inner: [Feed?], trim: Int) -> Feed? {
+fn mix_bus(channels: [Channel], inner: [Feed?], trim: Int, keys: Keys) -> Feed? {
   proved require can_mix_bus(channels, inner, trim)
   claim never panics
+  claim is_mix_of(result, feeds_into(channels, inner), trim)
 
-  mixing.mix(inputs_of(channels, inner), trim)
+  mixing.mix(inputs_of(channels, inner, keys), trim)
 }
 
 // What a bus sends on, and the levels that were found on the way.
@@ -94,7 +95,7 @@ spec fn is_output_of(output: Output, bus: Bus) -> Bool {
     and stays_within(output.feed, 40_000 + 28_000 * rig.buses_in(bus))
 }
 
-fn bus_output(bus: Bus) -> Output {
+fn bus_output(bus: Bus, keys: Keys) -> Output {
   proved require is_within_limits(bus)
   claim never panics except ["deep recursion"]
   claim is_output_of(result, bus)
@@ -107,7 +108,7 @@ fn bus_output(bus: Bus) -> Output {
     invariant mixing.mix.calls.size <= bus.buses[..at].sum(done => rig.buses_in(done))
     invariant outputs.size == at and every i in 0..at { is_output_of(outputs[i], bus.buses[i]) }
 
-    outputs.push(bus_output(each))
+    outputs.push(bus_output(each, keys))
   }
 
   inner = outputs.map(output => output.feed)
@@ -121,7 +122,7 @@ fn bus_output(bus: Bus) -> Output {
     prove inner.sum(feed => signals_in(feed)) <= bus.buses.sum(each => rig.channels_in(each))
   }
 
-  sent = mix_bus(bus.channels, inner, bus.trim)
+  sent = mix_bus(bus.channels, inner, bus.trim, keys)
   Output {
     feed: sent,
     levels: Levels { level: sent?.level, inner: outputs.map(output => output.levels) },
@@ -129,9 +130,9 @@ fn bus_output(bus: Bus) -> Output {
 }
 
 // A bus is never quieter than any unmuted channel or any bus that feeds it, after its trim.
-pub proof fn never_below_an_input(bus: Bus) {
+pub proof fn never_below_an_input(bus: Bus, keys: Keys) {
   require is_within_limits(bus)
-  claim if of_bus(bus) returns found {
+  claim if of_bus(bus, keys) returns found {
     every channel in bus.channels {
       if not channel.muted {
         found.level is some(level) and level >= channel.peak + channel.fader + bus.trim
@@ -139,7 +140,7 @@ pub proof fn never_below_an_input(bus: Bus) {
     }
   }
 
-  claim if of_bus(bus) returns found {
+  claim if of_bus(bus, keys) returns found {
     every inner in bus.buses {
       if level_of(inner) is some(input) { found.level is some(level) and level >= input + bus.trim }
     }
@@ -160,18 +161,17 @@ spec fn is_same_mix(a: Bus, b: Bus) -> Bool {
 }
 
 // Neither a muted channel nor the order of a bus's inputs changes that bus or any above it.
-pub proof fn muted_channels_and_order_are_ignored(a: Bus, b: Bus) {
+pub proof fn muted_channels_and_order_are_ignored(a: Bus, b: Bus, keys: Keys) {
   require is_within_limits(a), is_within_limits(b), is_same_mix(a, b)
-  claim if of_bus(a) returns first and of_bus(b) returns second { first.level == second.level }
+  claim if of_bus(a, keys) returns first and of_bus(b, keys) returns second {
+    first.level == second.level
+  }
 
   if is_mixable(a) and is_mixable(b) { same_output(a, b) }
 }
 
-// The `returns` only leaves out running out of memory.
 spec fn group_of(channel: Channel) -> Text {
-  name = channel.group else return ""
-  if not groups.key(name) returns _ { return "" }
-  groups.key(name)
+  if channel.group is some(name) { groups.key_of(name) } else { "" }
 }
 
 spec fn source_of(channel: Channel) -> Source {
@@ -199,10 +199,10 @@ spec fn is_sum_of(level: Int, sources: [Source], inputs: [Int]) -> Bool {
 }
 
 // A bus's level is the sum of all the channels that reach it, rounded once, and then its trim.
-pub proof fn level_is_the_sum_of_its_channels(bus: Bus) {
+pub proof fn level_is_the_sum_of_its_channels(bus: Bus, keys: Keys) {
   require is_within_limits(bus)
-  claim if of_bus(bus) returns found { (found.level is none) == (arrivals(bus).size == 0) }
-  claim if of_bus(bus) returns found and found.level is some(level) {
+  claim if of_bus(bus, keys) returns found { (found.level is none) == (arrivals(bus).size == 0) }
+  claim if of_bus(bus, keys) returns found and found.level is some(level) {
     is_sum_of(level - bus.trim, arrivals(bus), input_levels(bus))
   }
 
@@ -211,17 +211,17 @@ pub proof fn level_is_the_sum_of_its_channels(bus: Bus) {
 
 // A channel by itself keeps its level. Two that reach a bus at one level rise by 6.02 dB if they're
 // in one group, and otherwise by 3.01 dB, whichever buses they came through.
-pub proof fn equal_channels_rise(bus: Bus) {
+pub proof fn equal_channels_rise(bus: Bus, keys: Keys) {
   require is_within_limits(bus)
 
   spec channels = arrivals(bus)
-  claim if channels.size == 1 and of_bus(bus) returns found {
+  claim if channels.size == 1 and of_bus(bus, keys) returns found {
     found.level is some(level) and level == channels[0].level + bus.trim
   }
 
   claim if channels.size == 2
       and channels[0].level == channels[1].level
-      and of_bus(bus) returns found {
+      and of_bus(bus, keys) returns found {
     found.level is some(level)
       and level == channels[0].level + addition.rise_of_pair(channels[0], channels[1]) + bus.trim
   }

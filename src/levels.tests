@@ -9,7 +9,7 @@ fn bus(take channels: List<Channel>, take buses: List<Bus> = [], trim: Setting =
   Bus { name: "Bus", trim, channels, buses }
 }
 
-fn top_level(tree: Bus) -> Int? { of_bus(tree).level }
+fn top_level(tree: Bus) -> Int? { of_bus(tree, Keys()).level }
 
 test "a fader and each trim above it are added to a peak" {
   vocal = Channel { name: "Vocal", peak: -1_000, fader: 250 }
@@ -111,7 +111,7 @@ fn expect_levels_as_modeled(found: Levels, tree: Bus) {
   for at, inner in tree.buses { expect_levels_as_modeled(found.inner[at], inner) }
 }
 
-fn expect_as_modeled(tree: Bus) { expect_levels_as_modeled(of_bus(tree), tree) }
+fn expect_as_modeled(tree: Bus) { expect_levels_as_modeled(of_bus(tree, Keys()), tree) }
 
 test "every bus is the model's level, to the nearest hundredth" (seed: u64) {
   var rng = random.new(seed)

@@ -20,21 +20,39 @@ proof fn silent_buses_add_no_signals(inner: [Feed?]) {
     == inner.sum(feed => signals_in(feed))
 }
 
+// This stands for `channel_output`, whose result doesn't depend on which keys it's given.
+spec fn feed_of(channel: Channel) -> Feed? {
+  if channel.muted { return none }
+  Feed.of_channel(group_of(channel), channel.peak + channel.fader)
+}
+
+spec fn feeds_into(channels: [Channel], inner: [Feed?]) -> [Feed] {
+  channels.filter_map(feed_of) + inner.filter_map(feed => feed)
+}
+
+spec fn can_be_mixed(inputs: [Feed], trim: Int) -> Bool {
+  inputs.size <= mixing.max_signals
+    and mixing.can_mix(inputs, trim)
+    and mixing.mix(inputs, trim) returns _
+}
+
+spec fn is_mix_of(output: Feed?, inputs: [Feed], trim: Int) -> Bool {
+  can_be_mixed(inputs, trim) and identical(output, mixing.mix(inputs, trim))
+}
+
 // The prover can't look inside recursive code, so this stands for `bus_output`. It needs a value
 // even where that would panic, and `is_mixable` says that this isn't such a case.
 spec fn output_of(bus: Bus) -> Feed? {
-  inner = bus.buses.map(each => output_of(each))
-  if not can_mix_bus(bus.channels, inner, bus.trim) { return none }
-  if not mix_bus(bus.channels, inner, bus.trim) returns _ { return none }
-  mix_bus(bus.channels, inner, bus.trim)
+  inputs = feeds_into(bus.channels, bus.buses.map(each => output_of(each)))
+  if not can_be_mixed(inputs, bus.trim) { return none }
+  mixing.mix(inputs, bus.trim)
 }
 
 spec fn inner_outputs(bus: Bus) -> [Feed?] { bus.buses.map(each => output_of(each)) }
 
 spec fn is_mixable(bus: Bus) -> Bool {
   bus.buses.count(each => not is_mixable(each)) == 0
-    and can_mix_bus(bus.channels, inner_outputs(bus), bus.trim)
-    and mix_bus(bus.channels, inner_outputs(bus), bus.trim) returns _
+    and can_be_mixed(feeds_into(bus.channels, inner_outputs(bus)), bus.trim)
 }
 
 proof fn same_output(a: Bus, b: Bus) {
@@ -54,24 +72,24 @@ proof fn same_output(a: Bus, b: Bus) {
 
 proof fn same_bus(a: [Channel], b: [Channel], inner_a: [Feed?], inner_b: [Feed?], trim: Int) {
   require is_permutation(unmuted(a), unmuted(b)), is_permutation(inner_a, inner_b)
-  require can_mix_bus(a, inner_a, trim), can_mix_bus(b, inner_b, trim)
-  claim if mix_bus(a, inner_a, trim) returns first and mix_bus(b, inner_b, trim) returns second {
-    identical(first, second)
-  }
 
-  if inputs_of(a, inner_a) returns feeds_a and inputs_of(b, inner_b) returns feeds_b {
-    // On both sides only the unmuted channels count, and those are the same but for their order.
-    muted_are_skipped(a)
-    muted_are_skipped(b)
-    permutation_filter_map(unmuted(a), unmuted(b), channel_output)
-    permutation_filter_map(inner_a, inner_b, feed => feed)
-    mixing.order_is_ignored(feeds_a, feeds_b, trim)
-  }
+  spec feeds_a = feeds_into(a, inner_a)
+  spec feeds_b = feeds_into(b, inner_b)
+
+  require can_be_mixed(feeds_a, trim), can_be_mixed(feeds_b, trim)
+
+  claim identical(mixing.mix(feeds_a, trim), mixing.mix(feeds_b, trim))
+
+  // On both sides only the unmuted channels count, and those are the same but for their order.
+  muted_are_skipped(a)
+  muted_are_skipped(b)
+  permutation_filter_map(unmuted(a), unmuted(b), feed_of)
+  permutation_filter_map(inner_a, inner_b, feed => feed)
+  mixing.order_is_ignored(feeds_a, feeds_b, trim)
 }
 
 proof fn muted_are_skipped(channels: [Channel]) {
-  require every channel in channels { channel_output(channel) returns _ }
-  claim identical(channels.filter_map(channel_output), unmuted(channels).filter_map(channel_output))
+  claim identical(channels.filter_map(feed_of), unmuted(channels).filter_map(feed_of))
 }
 
 proof fn permutation_filter_map<T: Exact, U: Exact>(a: [T], b: [T], f: fn(T) -> U?) {
@@ -115,15 +133,14 @@ proof fn output_is_the_sum(bus: Bus) {
     output_is_the_sum(inner)
   }
 
-  if inputs_of(bus.channels, inner_outputs(bus)) returns inputs {
-    inputs_carry_the_arrivals(bus, inputs)
-    inputs_have_their_levels(bus, inputs)
-    mix_is_the_sum(inputs, bus.trim, arrivals(bus), input_levels(bus))
-  }
+  spec inputs = feeds_into(bus.channels, inner_outputs(bus))
+  inputs_carry_the_arrivals(bus, inputs)
+  inputs_have_their_levels(bus, inputs)
+  mix_is_the_sum(inputs, bus.trim, arrivals(bus), input_levels(bus))
 }
 
 proof fn mix_is_the_sum(inputs: [Feed], trim: Int, sources: [Source], levels: [Int]) {
-  require mixing.can_mix(inputs, trim)
+  require can_be_mixed(inputs, trim)
   require is_permutation(mixing.sources_in(inputs), sources),
     levels == inputs.map(input => input.level)
   claim if mixing.mix(inputs, trim) returns output {
@@ -139,11 +156,7 @@ proof fn mix_is_the_sum(inputs: [Feed], trim: Int, sources: [Source], levels: [I
 }
 
 spec fn are_inputs_of(inputs: [Feed], bus: Bus) -> Bool {
-  every channel in bus.channels { channel_output(channel) returns _ }
-    and identical(
-      inputs,
-      bus.channels.filter_map(channel_output) + inner_outputs(bus).filter_map(feed => feed),
-    )
+  identical(inputs, feeds_into(bus.channels, inner_outputs(bus)))
 }
 
 proof fn inputs_carry_the_arrivals(bus: Bus, inputs: [Feed]) {
@@ -167,9 +180,7 @@ proof fn inputs_have_their_levels(bus: Bus, inputs: [Feed]) {
 }
 
 proof fn own_inputs(channels: [Channel]) {
-  require every channel in channels { channel_output(channel) returns _ }
-
-  spec feeds = channels.filter_map(channel_output)
+  spec feeds = channels.filter_map(feed_of)
   claim identical(mixing.sources_in(feeds), unmuted(channels).map(channel => source_of(channel)))
   claim feeds.map(feed => feed.level) == unmuted(channels).map(channel => source_of(channel).level)
 

@@ -46,14 +46,15 @@ pub fn table_of(show: Show) -> Table {
   claim is_table_of(result.rows, show)
   claim result.rows.size == rig.buses_in(show.master)
 
+  keys = Keys(groups_in(show.master))
   if show.sets.is_empty() {
-    return Table { rows: rows(show.master, show.clip_point), sets: [] }
+    return Table { rows: rows(show.master, show.clip_point, keys), sets: [] }
   }
 
   // Only the worst rows so far are kept, since 30 whole tables could fill a request's memory.
   var worst = List<Row>(), readings = List<SetReading>()
   for at, set in show.sets {
-    own = rows(sets.apply(set, show.master), show.clip_point)
+    own = rows(sets.apply(set, show.master), show.clip_point, keys)
     readings.push(set_reading(set.name, own))
     named = own.map(row => in_set(row, set.name))
     worst = if at == 0 { named } else { List.filled_by(own.size, i => worse(worst[i], named[i])) }
