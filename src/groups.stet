@@ -1,5 +1,7 @@
 // Decides which group names are the same. Splitting a group by mistake makes a bus read too low,
 // and joining two only makes it read high, so this leans toward joining.
+import codec
+import sha256
 import unicode
 
 // Returns a key that ignores case, the width of the blanks between words, and invisible characters.
@@ -9,7 +11,10 @@ pub fn key(name: Str) -> Text {
 
   // In Turkish, I is the capital of ı, and İ is that of i. So all four have to match.
   folded = unicode.name_key(name).replace("ı", "i").replace("i\u{307}", "i")
-  "group " + unicode.words(visible(folded)).join(" ")
+  words = unicode.words(visible(folded)).join(" ")
+
+  // The words can take 960 bytes, and each bus in each set copies and compares its channels' keys.
+  "#" + codec.base64(sha256.sha256(words))
 }
 
 fn visible(text: Str) -> Text {
