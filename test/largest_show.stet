@@ -3,10 +3,10 @@ import exec
 import json { Json }
 import settings
 import web
-import /src/rig { Bus, Channel, Name, Show }
+import /src/rig { BandSet, Bus, BusChange, Channel, ChannelChange, Name, Show }
 
 data Saved is Json { id: Text }
-data BusReport is Json { level: Int? }
+data BusReport is Json { level: Int?, set: Text?, clips_in: List<Text> }
 data Report is Json { buses: List<BusReport>, lone_groups: List<Text> }
 
 fn long_name(number: Int) -> Name { "{number}".pad_start(80, 'x') }
@@ -67,6 +67,71 @@ fn check_most_lone_groups(api: web.Client) {
   check(api.get("/shows/{id}/headroom").body.contains(warning), "the warning of lone groups")
 }
 
+// Returns a master in which these buses are 16 deep.
+fn deepest(take buses: List<Bus>) -> Bus {
+  var inner = buses
+  for at in 0..14 { inner = [Bus { name: long_name(at), buses: inner }] }
+  Bus { name: "Master", buses: inner }
+}
+
+// Saves the show, and returns the buses of its JSON. Each report has to come within 10 s, and the
+// page and the sheet have to hold `text`.
+fn reported(api: web.Client, show: Show, text: Str) -> List<BusReport> {
+  id = api.post_json<Saved>("/shows", json.encode_deep(show)).id
+  bodies = ["headroom", "headroom.csv", "headroom.json"].map(report => {
+    began = Clock.monotonic()
+    body = api.get("/shows/{id}/{report}").body
+    took = Clock.monotonic() - began
+    check(took < 10s, "{report} of {show.name} takes {took}")
+    body
+  })
+
+  check(bodies[..2].all(body => body.contains(text)), "the page or the sheet of {show.name}")
+  json.decode<Report>(bodies[2]).buses
+}
+
+// Each of 4,000 channels is 16 deep, in a group of its own. The groups' names differ only at their
+// ends, after 76 of `filler`. There are 30 sets.
+fn check_slowest_show(api: web.Client, filler: Str) {
+  var buses = List.filled(985, Bus { name: "Bus" })
+  buses[0].channels = List.filled_by(4_000, at => {
+    Channel {
+      name: "Mic",
+      peak: -600,
+      group: "{filler.repeat(76)}{(at * 1_237 % 4_000).zero_pad(4)}",
+    }
+  })
+
+  sets = List.filled_by(30, at => {
+    BandSet { name: "S{at + 1}", buses: [BusChange { name: "Master", trim: at + 1 }] }
+  })
+
+  master = reported(api, Show { name: "Gig", master: deepest(buses), sets }, "30.32")[0]
+  check(master.level == 3_032 and master.set == "S30", "the slowest show's master")
+}
+
+// Every bus clips in each of 30 sets, whose names are as long as they can be.
+fn check_longest_reports(api: web.Client) {
+  buses = List.filled(985, Bus { name: "Bus", channels: [Channel { name: "Mic", peak: 0 }] })
+  names: List<Name> = List.filled_by(30, at => "{"🎸".repeat(78)}{at.zero_pad(2)}")
+  show = Show { name: "Long", master: deepest(buses), sets: names.map(name => BandSet { name }) }
+  found = reported(api, show, names[29])
+  check(found.size == 1_000 and found.all(bus => bus.clips_in == names), "the longest report")
+}
+
+// The sets have nearly 2 MB of changes. The last one is the loudest.
+fn check_most_changes(api: web.Client) {
+  channels = List.filled_by(4_000, at => Channel { name: "{at}", peak: 0, muted: at >= 2_200 })
+  sets = List.filled_by(30, at => {
+    changes = channels[..2_200].map(channel => ChannelChange { name: channel.name, peak: at })
+    BandSet { name: "S{at + 1}", channels: changes }
+  })
+
+  show = Show { name: "Busy", master: Bus { name: "Master", channels }, sets }
+  master = reported(api, show, "33.71")[0]
+  check(master.level == 3_371 and master.set == "S30", "the show with the most changes")
+}
+
 fn main() {
   api = web.Client { site: web.site(settings.url("URL") else panic("URL isn't set")) }
   show = largest_show()
@@ -91,6 +156,13 @@ fn main() {
 
   (flat, deep) = (sheet_time(api, 1), sheet_time(api, 16))
   check(deep < flat * 4, "a sheet takes {deep} through 16 buses, and {flat} through one")
+
+  check_slowest_show(api, "x")
+
+  // This note becomes three characters of four bytes each, as its name is matched.
+  check_slowest_show(api, "\u{1d160}")
+  check_longest_reports(api)
+  check_most_changes(api)
 
   check(exec.stop(second_run, :term, 10s) is :exited(0), "how the server stopped")
 }
