@@ -17,14 +17,18 @@ pub table Status | label: Str {
 // A silent bus has no level and no headroom. One that's over the clip point has negative headroom.
 pub data Reading { level: Int?, headroom: Int?, status: Status }
 
-// True if this is what should be reported of the bus.
-spec fn is_reading_of(reading: Reading, bus: Bus, clip_point: Int) -> Bool {
-  reading.level == levels.level_of(bus) and match reading.level {
+// True if this is what should be reported of a bus that has this level.
+spec fn is_reading_at(reading: Reading, wanted: Int?, clip_point: Int) -> Bool {
+  reading.level == wanted and match reading.level {
     some(level) => reading.headroom is some(headroom)
       and headroom == clip_point - level
       and reading.status == if level >= clip_point { :clips } else { :ok }
     none => reading.headroom is none and reading.status == :silent
   }
+}
+
+spec fn is_reading_of(reading: Reading, bus: Bus, clip_point: Int) -> Bool {
+  is_reading_at(reading, levels.level_of(bus), clip_point)
 }
 
 // Only the claims read the bus.
@@ -148,6 +152,7 @@ pub fn verdict(found: [Row], _show: Show) -> Verdict {
   proved require is_table_of(found, _show)
   claim is_verdict_of(result, _show)
 
+  proof rows_have_the_highest_levels(found, _show)
   clipping = found.filter_map(row => clipping_name(row))
   proof clipping_rows_are_clipping_buses(found, places(_show.master, []), _show)
   if not clipping.is_empty() { return :clips(clipping) }
@@ -174,11 +179,13 @@ pub spec fn are_lone_groups_of(named: [Text], show: Show) -> Bool {
 pub fn lone_groups(show: Show) -> List<Text> {
   claim are_lone_groups_of(result, show)
 
+  proof groups_are_in_the_order_of_places(show.master, [])
   groups.lone(groups_in(show.master))
 }
 
 fn groups_in(bus: Bus) -> List<Text> {
-  var found: List<Text> = bus.channels.filter_map(channel => channel.group)
-  for inner in bus.buses { found.append(groups_in(inner)) }
-  found
+  claim result == groups_under(bus)
+
+  own: List<Text> = bus.channels.filter_map(channel => channel.group)
+  own + bus.buses.flat_map(inner => groups_in(inner))
 }

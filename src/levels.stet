@@ -79,8 +79,11 @@ fn mix_bus(channels: [Channel], inner: [Feed?], trim: Int, keys: Keys) -> Feed? 
   proved require can_mix_bus(channels, inner, trim)
   claim never panics
   claim is_mix_of(result, feeds_into(channels, inner), trim)
+  claim signals_in(result) <= channels.size + inner.sum(feed => signals_in(feed))
 
-  mixing.mix(inputs_of(channels, inner, keys), trim)
+  inputs = inputs_of(channels, inner, keys)
+  prove inputs.size <= inputs.sum(feed => feed.signal_count())  // No feed is empty.
+  mixing.mix(inputs, trim)
 }
 
 // What a bus sends on, and the levels that were found on the way.
@@ -145,6 +148,9 @@ pub proof fn never_below_an_input(bus: Bus, keys: Keys) {
       if level_of(inner) is some(input) { found.level is some(level) and level >= input + bus.trim }
     }
   }
+
+  // Each bus that isn't silent is among the inputs that are mixed.
+  inner_levels(bus.buses)
 }
 
 spec fn unmuted(channels: [Channel]) -> [Channel] { channels.filter(channel => not channel.muted) }

@@ -50,6 +50,7 @@ pub fn of_show(id: Str, show: Show, chosen: Text?) -> Html {
   claim verdict_line called
   claim before lone_groups_line(names) { headroom.are_lone_groups_of(names, show) }
   claim lone_groups_line called
+  claim before set_list(_, readings) { headroom.are_set_readings_of(readings, show) }
 
   found = headroom.table_of(show)
   verdict = headroom.verdict(found.rows, show)

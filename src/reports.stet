@@ -64,6 +64,7 @@ fn report_of(show: Show) -> Report {
   claim never panics except ["deep recursion"]
   claim terminates
   claim headroom.are_lone_groups_of(result.lone_groups, show)
+  claim headroom.are_set_readings_of(result.sets, show)
 
   found = headroom.table_of(show)
   buses = found.rows.map(row => BusReport {

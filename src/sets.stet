@@ -28,10 +28,22 @@ pub spec fn bus_in(bus: Bus, set: BandSet) -> Bus {
   }
 }
 
+pub proof fn size_is_kept(bus: Bus, set: BandSet) {
+  claim rig.channels_in(bus_in(bus, set)) == rig.channels_in(bus)
+  claim rig.buses_in(bus_in(bus, set)) == rig.buses_in(bus)
+
+  prove every inner in bus.buses {
+    rig.channels_in(bus_in(inner, set)) == rig.channels_in(inner)
+      and rig.buses_in(bus_in(inner, set)) == rig.buses_in(inner)
+  } by {
+    size_is_kept(inner, set)
+  }
+}
+
 // Returns a copy of the rig with the set's changes made.
 pub fn apply(set: BandSet, master: Bus) -> Bus {
   claim never panics except ["deep recursion"]
-  claim result == bus_in(master, set)
+  claim identical(result, bus_in(master, set))
 
   changed_bus(master, Changes.of(set))
 }
@@ -39,14 +51,41 @@ pub fn apply(set: BandSet, master: Bus) -> Bus {
 // A set's changes, by the name of what they change.
 data Changes { channels: Map<Text, ChannelChange>, trims: Map<Text, Setting> }
 
-fn Changes.of(set: BandSet) -> Changes {
-  Changes {
-    channels: Map.of(set.channels, change => (change.name, change)),
-    trims: Map.of(set.buses, change => (change.name, change.trim)),
+spec fn are_changes_of(changes: Changes, set: BandSet) -> Bool {
+  every name: Text {
+    changes.channels.get(name) == set.channels.last_where(each => each.name == name)
+      and changes.trims.get(name) == set.buses.last_where(each => each.name == name)?.trim
   }
 }
 
+fn Changes.of(set: BandSet) -> Changes {
+  claim are_changes_of(result, set)
+
+  var channels = Map<Text, ChannelChange>(), trims = Map<Text, Setting>()
+  for at, change in set.channels {
+    invariant every name: Text {
+      channels.get(name) == set.channels[..at].last_where(each => each.name == name)
+    }
+
+    channels[change.name] = change
+  }
+
+  for at, change in set.buses {
+    invariant every name: Text {
+      trims.get(name) == set.buses[..at].last_where(each => each.name == name)?.trim
+    }
+
+    trims[change.name] = change.trim
+  }
+
+  Changes { channels, trims }
+}
+
 fn changed_bus(bus: Bus, changes: Changes) -> Bus {
+  claim every set: BandSet {
+    if are_changes_of(changes, set) { identical(result, bus_in(bus, set)) }
+  }
+
   Bus {
     name: bus.name,
     trim: changes.trims.get(bus.name) else bus.trim,
