@@ -71,6 +71,7 @@ pub proof fn powers_add(a: [Source], b: [Source], reference: Int) {
   }
 
   prove every y in b { share(y, a + b, reference) == share(y, b, reference) } by {
+    // The same goes the other way round.
     absent_group_is_silent(a, y.group, reference)
   }
 }

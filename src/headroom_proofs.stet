@@ -118,13 +118,6 @@ proof fn one_more_set(
   prove identical(all, all[..all.size - 1] + [all[all.size - 1]])
 }
 
-proof fn rows_have_their_levels(found: [Row], all: [Place], set: BandSet, clip_point: Int) {
-  require are_worst_rows_of(found, all, [set], clip_point)
-  claim every at in 0..all.size {
-    is_reading_at(found[at].reading, level_in(all[at].bus, set), clip_point)
-  }
-}
-
 proof fn rows_have_the_highest_levels(found: [Row], show: Show) {
   require is_table_of(found, show)
 

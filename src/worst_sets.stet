@@ -112,7 +112,6 @@ fn set_reading(own: [Row], set: BandSet, _show: Show) -> SetReading {
   proved require are_worst_rows_of(own, places(_show.master, []), [set], _show.clip_point)
   claim is_set_reading_of(result, set, _show)
 
-  proof rows_have_their_levels(own, places(_show.master, []), set, _show.clip_point)
   headroom = least_headroom(own)
   SetReading { name: set.name, headroom, status: status_of(headroom) }
 }
