@@ -34,6 +34,32 @@ A misspelled group splits its channels apart, and their bus then reads too low. 
 
 **Only buses are marked, each after its trim.** An overload in a channel, or ahead of a bus's trim, isn't reported.
 
+## Sets
+
+If bands take turns on one rig, give the show a set for each, up to 30. A set lists its changes to the rig: any of a channel's `peak`, `fader` and `muted`, and a bus's `trim`. Whatever it leaves out is as on the rig, and nothing carries over from another set.
+
+    curl 127.0.0.1:8080/shows --json '{
+      "name": "Gig",
+      "master": {
+        "name": "Master", "trim": -300,
+        "channels": [{"name": "Vocal", "peak": -600}],
+        "buses": [
+          {"name": "Drums", "channels": [
+            {"name": "Kick in", "peak": -300, "fader": -200, "group": "kick"},
+            {"name": "Kick out", "peak": -500, "group": "kick"}]}]},
+      "sets": [
+        {"name": "House"},
+        {"name": "Rock", "channels": [{"name": "Kick in", "peak": -100}]},
+        {"name": "Jazz", "buses": [{"name": "Drums", "trim": -600}]}]}'
+
+Each bus is then reported in its worst set, which is the one that makes it loudest. Here Drums clips in House and Rock, and its worst set is Rock, by 2.08 dB. Add `?set=Jazz` to the page, the sheet or the JSON to see that set alone, where nothing clips.
+
+**A set can only change channels and buses whose names are unique,** a channel's among the rig's channels and a bus's among its buses. Names have to match exactly as typed, or the show is refused.
+
+**If a show has sets, only they count.** To check the bare rig too, add a set with no changes, like House.
+
+## Routes
+
 | Route | What it does |
 |-|-|
 | `POST /shows` | Saves a show, and returns its `id` |
@@ -42,35 +68,40 @@ A misspelled group splits its channels apart, and their bus then reads too low. 
 | `GET /` | The page that lists the shows |
 | `GET /shows/:id/headroom` | The page with the bus tree |
 | `GET /shows/:id/headroom.csv` | The sheet |
-| `GET /shows/:id/headroom.json` | Each bus's level, headroom and status, and the lone groups |
+| `GET /shows/:id/headroom.json` | Each bus's level, headroom, status and worst set, each set's headroom, and the lone groups |
 | `GET /healthz` | Says whether the server is ready |
 
 ## What's proved
 
-These hold for every show that's within the limits in NOTES.md.
+These hold for every show that's within the limits in NOTES.md. The first five are about one rig, which may be the rig as a set has changed it.
 
 - A bus's level is the sum of the unmuted channels that reach it, after their faders and every trim on the way, rounded once. A group adds as amplitudes, and the rest as power. A bus is silent exactly when no such channel reaches it. The sum is in fixed point, and it's only tested that converting to and from decibels is accurate.
 - If just two unmuted channels reach a bus, at the same level, they rise by 6.02 dB if they're in one group and by 3.01 dB if they aren't, whichever buses they came through. A channel by itself keeps its level, apart from the trims.
 - A bus is never quieter than any unmuted channel or any bus that feeds it, after its trim.
 - Adding, removing or changing a muted channel changes the level of no bus.
 - Reordering a bus's channels, or the buses that feed it, changes neither its level nor that of any bus above it.
-- The table behind the page, the sheet and the JSON has each bus once, with that bus's own level. Its headroom is the show's clip point minus that level, and its status is `clips` exactly when none is left.
+- A set's levels are those of the rig with that set's changes made, and no other set's.
+- The table behind the page, the sheet and the JSON has each bus once, with that bus's own level. If there are sets, that's its highest level in any of them, so a bus that clips in any set has the status `clips`. Its headroom is the show's clip point minus that level, and its status is `clips` exactly when none is left.
+- In that table, a bus names the first set that gives it its highest level, and has that set's trim and channels. It lists exactly the sets in which it clips, in order. One that's always silent names no set, and has the first set's trim and channels.
+- Each set is listed, in order, with the least headroom of any bus in it and a status to match.
 - The verdict that the page is given names exactly the buses that clip. If none does, it has the least headroom of any bus, or says that all are silent.
 - The page and the JSON are given exactly the groups that have one channel in the whole show, muted or not. Each is named as it was typed, in the order of the table's buses and their channels.
 - Working out the page, the sheet and the JSON's report always ends, and never panics. That leaves out running out of stack, memory or time, and the routes that fetch the show and send the reply.
 
-The proofs stop at the table, the verdict and the list of lone groups, so writing those out as HTML, CSV and JSON is only tested. So is which group names count as the same.
+The proofs stop at the table, the verdict and the lists of sets and lone groups, so writing those out as HTML, CSV and JSON is only tested. So are which group names count as the same, and picking out one set for `?set=`.
 
 ## What's only tested
 
-- The page, the sheet and the JSON say the right thing of every bus, so one that will clip is never shown as safe. The page and the JSON also name the right lone groups. They're compared with a floating-point model, through the server, on random shows up to 16 deep.
-- By the page's own style sheet, a bus that will clip has a red row and a red verdict, with no green in either. The tests work those colors out from the HTML and CSS, without a browser.
+- The page, the sheet and the JSON say the right thing of every bus, so one that will clip is never shown as safe. The page and the JSON also name the right lone groups. They're compared with a floating-point model, through the server, on random shows up to 16 deep, with and without sets.
+- One set's reports are those of a show with that set alone, and the page's links lead to it whatever its name.
+- A show is refused, with the field, if a set's name is repeated, or a change's name is repeated, unknown or shared.
+- By the page's own style sheet, a bus that will clip has a red row and a red verdict, with no green in either. A set that will clip is red in the same way. The tests work those colors out from the HTML and CSS, without a browser.
 - Each bus's level is right to the nearest hundredth. The table of decibels is checked at every entry, and levels are compared with that model, with up to 4,000 channels.
 - Group names match whatever their case, blanks or invisible characters. That's tried with each such character in Unicode, and on random spellings.
 - A number with a decimal point is refused by POST and PUT, with its field, wherever it is in a random show.
 - Saving, replacing or deleting a show is all or nothing, and once it's acknowledged it outlasts crashes, power failures and a full disk. A retry with the same `idempotency-key` header doesn't save a show twice.
-- The largest show gets its reports from the built server, and a deep show's take about as long as a flat one's.
+- The largest show gets its reports from the built server, and a deep show's take about as long as a flat one's. With 30 sets, the slowest show that we know of gets each report within 10 seconds. It takes about one.
 
 ## What's checked as it runs
 
-The ranges and sizes in NOTES.md, and the limit of 10,000 shows, are checked whenever a show is saved.
+The ranges and sizes in NOTES.md, the names in sets, and the limit of 10,000 shows, are checked whenever a show is saved.
