@@ -1,7 +1,7 @@
 # Notes
 
 ## Open questions
-None.
+- **What should a short table's line say if a bus that's folded into it clips, and the listed bus doesn't?** The ticket for `?depth=` has the line stand for them all, but keep its status and color from the full table. That would show a bus that clips as a green "OK", against rules 5 and 11. So for now the line is red and says "CLIPS", beside its own headroom, which is then positive. Its "Clips in" has their sets too. The other safe way is to leave such a bus unfolded, which makes the table longer.
 
 ## Rules that must always hold
 1. Two equal copies of a signal rise by 6.02 dB, and two equal independent channels by 3.01 dB.
@@ -15,6 +15,7 @@ None.
 9. A number that I write with a decimal point is never saved as hundredths.
 10. A set's levels are exactly what I'd get by making its changes on the rig by hand, whatever the other sets say.
 11. The whole show's report gives each bus its highest level in any set, so one that clips in any set is never shown there as safe.
+12. Folding changes no number: each trim, level and headroom in a short table is the one that the full table gives that bus.
 
 In a show with sets, rules 1 to 4 hold within each set, and a report of one set answers for that set alone.
 
@@ -48,3 +49,10 @@ In a show with sets, rules 1 to 4 hold within each set, and a report of one set 
 - Only a show with sets has the last two columns "Set" and "Clips in", on its sheet and its page. The sheet guards set names against formulas, as it does bus names.
 - The page lists the sets above the table, after the verdict and any warning. Each has its headroom and status, is colored as a bus is, and links to its own page.
 - `?set=NAME` on any report answers as if the show had that set alone, even in the sheet's file name. That page names the set in its heading, links back to the whole show, and downloads that set's sheet. An unknown or empty name gets 404.
+
+### Short tables
+- `?depth=N` on the page or the sheet lists the buses down to depth N, where the master is at 1. Each deeper bus is folded into the listed bus that it goes through, and the page leaves out its channels. The JSON ignores `depth`, even a bad one.
+- N is a whole number from 1 to 16. Anything else, even an empty one, gets 400 with the field `depth`.
+- A bus's name is followed by the number of buses that are folded into it, at any depth, as in "Drums (+4)". The line stands for them all, so it's red and says "CLIPS" if any of them clips, and "Clips in" has each set in which any does, in the show's order. The rest, including "Set", is the listed bus's own.
+- The verdict, the warning of lone groups and the list of sets cover every bus, folded or not.
+- On a page with `depth`, even one that folds nothing, the download link and the links to each set and to the whole show keep the depth. "All buses" leads to the same page without it, and keeps the set.
