@@ -1160,3 +1160,93 @@ test "a set's reports are those of a show with that set alone, and match its cha
       == sheet_rows(get("{by_hand}/headroom.csv"))
   })
 }
+
+const deep_rig = """
+  \{"name": "Master", "trim": -300,
+   "channels": [\{"name": "Vocal", "peak": -600}],
+   "buses": [
+     \{"name": "Drums", "trim": -200,
+      "channels": [\{"name": "Snare", "peak": -500}],
+      "buses": [
+        \{"name": "Kick", "channels": [
+          \{"name": "Kick in", "peak": -800, "group": "kick"},
+          \{"name": "Kick out", "peak": -800, "group": "kick"}]},
+        \{"name": "Toms", "buses": [
+          \{"name": "Rack", "channels": [\{"name": "Tom 1", "peak": -900, "group": "tom"}]},
+          \{"name": "Floor", "channels": [\{"name": "Tom 2", "peak": -900}]}]}]},
+     \{"name": "Keys", "channels": [\{"name": "Synth", "peak": -400}]}]}
+  """
+
+const loud_snare = `{"name": "Rock", "channels": [{"name": "Snare", "peak": 0}]}`
+
+// Rack clips in this set, but no bus that it goes through does.
+const loud_tom = """
+  \{"name": "Solo", "channels": [\{"name": "Tom 1", "peak": 100}],
+   "buses": [\{"name": "Toms", "trim": -1000}]}
+  """
+
+test "a short sheet folds the deeper buses into those that it lists" with scenarios {
+  with_server(() => {
+    sheet = "{save(with_sets([], deep_rig))}/headroom.csv"
+    expect sheet_rows(get("{sheet}?depth=1"))[1..] == ["Master (+6)||-3.00|-1.51|0.00|1.51|OK"]
+    expect sheet_rows(get("{sheet}?depth=2")) == [
+      "Bus|Feeds into|Trim (dB)|Level (dB)|Clip point (dB)|Headroom (dB)|Status",
+      "Master||-3.00|-1.51|0.00|1.51|OK",
+      "Drums (+4)|Master|-2.00|-1.20|0.00|1.20|OK",
+      "Keys|Master|0.00|-4.00|0.00|4.00|OK",
+    ]
+
+    expect sheet_rows(get("{sheet}?depth=3"))[1..] == [
+      "Master||-3.00|-1.51|0.00|1.51|OK",
+      "Drums|Master|-2.00|-1.20|0.00|1.20|OK",
+      "Kick|Drums > Master|0.00|-1.98|0.00|1.98|OK",
+      "Toms (+2)|Drums > Master|0.00|-5.99|0.00|5.99|OK",
+      "Keys|Master|0.00|-4.00|0.00|4.00|OK",
+    ]
+
+    for depth in [4, 16] { expect get("{sheet}?depth={depth}").body == get(sheet).body }
+  })
+}
+
+test "a short sheet has each bus in its worst set, or in the chosen one" with scenarios {
+  with_server(() => {
+    sheet = "{save(with_sets([house, loud_snare], deep_rig))}/headroom.csv"
+    expect sheet_rows(get("{sheet}?depth=2"))[2]
+      == "Drums (+4)|Master|-2.00|0.75|0.00|-0.75|CLIPS|Rock|Rock"
+    expect sheet_rows(get("{sheet}?set=House&depth=2"))[2]
+      == "Drums (+4)|Master|-2.00|-1.20|0.00|1.20|OK|House|"
+    expect get("{sheet}?set=Jazz&depth=2").status() == 404
+  })
+}
+
+test "a short sheet's line isn't safe if a bus that's folded into it clips" with scenarios {
+  with_server(() => {
+    expect sheet_rows(get("{save(arena)}/headroom.csv?depth=2"))[1..] == [
+      "Master||-10.00|9.58|18.00|8.42|OK",
+      "Band (+3)|Master|0.00|14.41|18.00|3.59|CLIPS",
+      "Choir|Master|0.00|18.00|18.00|0.00|CLIPS",
+    ]
+
+    quiet_drums = "{save(with_sets([house, loud_tom], deep_rig))}/headroom.csv?depth=2"
+    expect sheet_rows(get(quiet_drums))[2]
+      == "Drums (+4)|Master|-2.00|-1.20|0.00|1.20|CLIPS|House|Solo"
+    expect sheet_rows(get("{quiet_drums}&set=House"))[2].ends_with("|OK|House|")
+
+    // Drums itself only clips in Rock.
+    loud_drums = "{save(with_sets([loud_tom, house, loud_snare], deep_rig))}/headroom.csv?depth=2"
+    expect sheet_rows(get(loud_drums))[2]
+      == "Drums (+4)|Master|-2.00|0.75|0.00|-0.75|CLIPS|Rock|Solo, Rock"
+  })
+}
+
+test "a depth is a whole number from 1 to 16, and the JSON takes no notice of it" with scenarios {
+  with_server(() => {
+    report = "{save(with_sets([], deep_rig))}/headroom"
+    full = get("{report}.json").body
+    expect get("{report}.json?depth=1").body == full
+    for depth in ["0", "17", "2.5", "two", "", "-1", "2.0", "1e1", "2%20", "9".repeat(30)] {
+      expect_field_refused(get("{report}.csv?depth={depth}"), "depth")
+      expect get("{report}.json?depth={depth}").body == full
+    }
+  })
+}

@@ -5,6 +5,7 @@ import server/http { Anyone, Request, Response }
 import server/page
 import server/sheets
 import server/verbs { Verbs }
+import ./folding { Depth }
 import ./headroom { SetReading, Status }
 import ./pages
 import ./rig { Show }
@@ -26,6 +27,10 @@ fn front_page(caller: Anyone, request: Request, cursor: shows.Cursor) -> Respons
 // An empty `set` is a name that no set has, and doesn't mean the whole show.
 data Choice { set: Text? = none }
 Choice is http.Query { null_is_none = false }
+
+// An empty `depth` is refused, and doesn't mean the full table.
+data Detail { depth: Depth? = none }
+Detail is http.Query { null_is_none = false }
 
 // Returns the show, with only the chosen set if there is one.
 fn chosen_show(state: State, id: Str, choice: Choice) -> Show {
@@ -90,9 +95,9 @@ fn as_json(_: Anyone, request: Request, id: Str, choice: Choice) -> Report {
   database.read(request, state => report_of(chosen_show(state, id, choice)))
 }
 
-fn as_sheet(_: Anyone, request: Request, id: Str, choice: Choice) -> Response {
+fn as_sheet(_: Anyone, request: Request, id: Str, choice: Choice, detail: Detail) -> Response {
   database.read(request, state => {
     show = chosen_show(state, id, choice)
-    sheets.download("{show.name} headroom.csv", sheet.of_show(show))
+    sheets.download("{show.name} headroom.csv", sheet.of_show(show, detail.depth))
   })
 }

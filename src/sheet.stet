@@ -1,13 +1,14 @@
-// The table to tape beside the desk, with a row for each bus.
+// The table to tape beside the desk, with a row for each bus that's listed.
 import csv
 import ./decibels
+import ./folding { Depth }
 import ./headroom
 import ./rig { Show }
 
 // A silent bus's numbers are left empty, so that a spreadsheet doesn't take them for zero.
 fn number_cell(hundredths: Int?) -> Text { decibels.text(hundredths else return "") }
 
-pub fn of_show(show: Show) -> csv.Writer {
+pub fn of_show(show: Show, depth: Depth?) -> csv.Writer {
   claim never panics except ["deep recursion"]
   claim terminates
 
@@ -32,7 +33,7 @@ pub fn of_show(show: Show) -> csv.Writer {
     "Set", "Clips in",
   ]
   sheet.write_row(headings[..width])
-  for row in headroom.table_of(show).rows {
+  for row in folding.fold(headroom.table_of(show).rows, depth, show.sets) {
     cells: List<Text> = [
       row.name,
       row.above.reversed().join(" > "),
