@@ -1072,6 +1072,12 @@ fn links_of(page: Reply) -> List<Text> {
   found
 }
 
+// Returns where the page's one link with this text leads.
+fn link_named(page: Reply, text: Str) -> Text {
+  expect page.body.count(">{text}</a>") == 1
+  links_of(page)[page.body.cut_text(">{text}</a>").0.count("<a href") - 1]
+}
+
 test "one set has reports of its own, and its page leads to its sheet and the whole show"
     with scenarios {
   with_server(() => {
@@ -1136,6 +1142,10 @@ test "whatever a set's name, the page shows it as text, and its links lead to th
     }
 
     expect get(links_of(own)[3]).body.contains("-2.08")
+
+    short = get(links_of(get("{links_of(own)[1]}?depth=1"))[3])
+    expect page_rows(short)[0].starts_with("Master (+2)|") and set_items(short).size == 1
+    expect get(link_named(short, "All buses")).body == own.body
   })
 }
 
@@ -1245,8 +1255,64 @@ test "a depth is a whole number from 1 to 16, and the JSON takes no notice of it
     full = get("{report}.json").body
     expect get("{report}.json?depth=1").body == full
     for depth in ["0", "17", "2.5", "two", "", "-1", "2.0", "1e1", "2%20", "9".repeat(30)] {
+      expect_field_refused(get("{report}?depth={depth}"), "depth")
       expect_field_refused(get("{report}.csv?depth={depth}"), "depth")
       expect get("{report}.json?depth={depth}").body == full
     }
+  })
+}
+
+fn line_names(page: Reply) -> List<Text> {
+  page_rows(page).map(row => "{row.cut('|').0.trim_chars(".")}")
+}
+
+test "a short page leaves out the folded buses' channels, and leads to its sheet and to all buses"
+    with scenarios {
+  with_server(() => {
+    report = "{save(with_sets([], deep_rig))}/headroom"
+    page = get("{report}?depth=2")
+    expect line_names(page) == ["Master", "Vocal", "Drums (+4)", "Snare", "Keys", "Synth"]
+    expect get(link_named(page, "Download the table")).body == get("{report}.csv?depth=2").body
+
+    full = get(link_named(page, "All buses"))
+    expect full.body == get(report).body and full.body.count(`<tr class="bus `) == 7
+    expect links_of(full) == ["/", "{report}.csv"]
+    expect page_rows(get("{report}?depth=4")) == page_rows(full)
+  })
+}
+
+test "a short page's verdict and warning still cover every bus" with scenarios {
+  with_server(() => {
+    page = get("{save(with_sets([], deep_rig))}/headroom?depth=1")
+    expect line_names(page) == ["Master (+6)", "Vocal"]
+    expect page.contains("No bus clips. The least headroom is 1.20 dB.")
+    expect page.contains("1 group has only one channel: tom.")
+  })
+}
+
+test "a short page's links to a set, its sheet and the whole show keep the depth" with scenarios {
+  with_server(() => {
+    report = "{save(with_sets([house, loud_snare], deep_rig))}/headroom"
+    whole = get("{report}?depth=2")
+    expect whole.contains("1 bus will clip: Drums.")
+    expect is_all_red(block_with(whole, "Drums (+4)|-2.00|0.75|-0.75|CLIPS|Rock|Rock"))
+
+    own = get(link_named(whole, "House"))
+    expect own.body.count(`<tr class="bus `) == 3
+    expect page_rows(own)[2] == "..Drums (+4)||-2.00|-1.20|1.20|OK|House|"
+    expect get(link_named(own, "Download the table")).body
+      == get("{report}.csv?set=House&depth=2").body
+    expect get(link_named(own, "The whole show")).body == whole.body
+    expect link_named(own, "All buses") == "{report}?set=House"
+    expect get("{report}?set=Jazz&depth=2").status() == 404
+  })
+}
+
+test "a short page's line is red if a bus that's folded into it clips" with scenarios {
+  with_server(() => {
+    page = get("{save(arena)}/headroom?depth=2")
+    expect page.contains("2 buses will clip: Kit, Choir.")
+    expect is_all_red(block_with(page, "Band (+3)|0.00|14.41|3.59|CLIPS"))
+    expect not block_with(page, "Master|-10.00|9.58|8.42|OK").shows(:red)
   })
 }

@@ -1,6 +1,7 @@
 // The HTML of the list of shows, and of each show's bus tree.
 import markup
 import ./decibels
+import ./folding { Depth }
 import ./headroom { Row, SetReading, Verdict }
 import ./levels
 import ./rig { Channel, Show }
@@ -43,20 +44,20 @@ pub fn of_listing(listing: Listing) -> Html {
 }
 
 // `chosen` names the set, if this is the page of one set and not of the whole show.
-pub fn of_show(id: Str, show: Show, chosen: Text?) -> Html {
+pub fn of_show(id: Str, show: Show, chosen: Text?, depth: Depth?) -> Html {
   claim never panics except ["deep recursion"]
   claim terminates
   claim before verdict_line(verdict) { headroom.is_verdict_of(verdict, show) }
   claim verdict_line called
   claim before lone_groups_line(names) { headroom.are_lone_groups_of(names, show) }
   claim lone_groups_line called
-  claim before set_list(_, readings) { headroom.are_set_readings_of(readings, show) }
+  claim before set_list(_, readings, _) { headroom.are_set_readings_of(readings, show) }
 
   found = headroom.table_of(show)
   verdict = headroom.verdict(found.rows, show)
   has_sets = not show.sets.is_empty()
   var lines = List<Html>()
-  for row in found.rows {
+  for row in folding.fold(found.rows, depth, show.sets) {
     lines.push(bus_line(row, has_sets))
     for channel in row.channels {
       lines.push(channel_line(channel, row.above.size + 1, has_sets))
@@ -64,15 +65,18 @@ pub fn of_show(id: Str, show: Show, chosen: Text?) -> Html {
   }
 
   title = if chosen is some(name) { "{show.name}: {name}" } else { "{show.name}" }
-  way_back = only_if(chosen is not none, " · <a href='/shows/{id}/headroom'>The whole show</a>")
+  path = "/shows/{id}/headroom"
+  way_back =
+    only_if(chosen is not none, " · <a href='{address(path, none, depth)}'>The whole show</a>")
+  all_buses = only_if(depth is not none, " · <a href='{address(path, chosen, none)}'>All buses</a>")
   set_headings = only_if(has_sets, "<th>Set</th><th>Clips in</th>")
   body: Html = """
-    <a href="/">All shows</a>{way_back}
+    <a href="/">All shows</a>{way_back}{all_buses}
     <h1>{title}</h1>
     {verdict_line(verdict)}
-    {lone_groups_line(headroom.lone_groups(show))}{only_if(has_sets, set_list(id, found.sets))}
+    {lone_groups_line(headroom.lone_groups(show))}{only_if(has_sets, set_list(path, found.sets, depth))}
     <p>Levels are in dB, after each fader or trim. The clip point is {decibels.text(show.clip_point)} dB.
-    {download_link(id, chosen)}</p>
+    <a href="{address("{path}.csv", chosen, depth)}">Download the table</a></p>
     <div class="scroll"><table>
     <thead><tr><th>Bus or channel</th><th>Peak</th><th>Fader or trim</th><th>Level</th><th>Headroom</th><th>Status</th>{set_headings}</tr></thead>
     <tbody>{lines}</tbody>
@@ -81,11 +85,11 @@ pub fn of_show(id: Str, show: Show, chosen: Text?) -> Html {
   document(title, body, has_sets)
 }
 
-fn download_link(id: Str, chosen: Text?) -> Html {
-  match chosen {
-    some(name) => "<a href=\"/shows/{id}/headroom.csv?set={name}\">Download the table</a>"
-    none => "<a href=\"/shows/{id}/headroom.csv\">Download the table</a>"
-  }
+fn address(path: Str, set: Text?, depth: Depth?) -> Text {
+  var query = List<Text>()
+  if set is some(name) { query.push("set={name.percent_encode()}") }
+  if depth is some(deepest) { query.push("depth={deepest}") }
+  if query.is_empty() { path } else { "{path}?{query.join("&")}" }
 }
 
 fn verdict_line(verdict: Verdict) -> Html {
@@ -106,11 +110,11 @@ fn lone_groups_line(names: [Text]) -> Html {
   "<p class='warning'>{count} only one channel: {names.join(", ")}. Check the spelling.</p>"
 }
 
-fn set_list(id: Str, sets: [SetReading]) -> Html {
+fn set_list(path: Str, sets: [SetReading], depth: Depth?) -> Html {
   var items = List<Html>()
   for set in sets {
     least = if set.headroom is some(left) { "{decibels.text(left)} dB of headroom, " } else { "" }
-    link: Html = "<a href='/shows/{id}/headroom?set={set.name}'>{set.name}</a>"
+    link: Html = "<a href='{address(path, set.name, depth)}'>{set.name}</a>"
     reading: Html = "<span>: {least}</span><span class='status'>{set.status.label}</span>"
     items.push("<li class='set {set.status.name}'>{link}{reading}</li>")
   }

@@ -39,9 +39,9 @@ fn chosen_show(state: State, id: Str, choice: Choice) -> Show {
   Show { ..show, sets: [error.found(show.sets.first_where(set => set.name == name))] }
 }
 
-fn as_page(_: Anyone, request: Request, id: Str, choice: Choice) -> Response {
+fn as_page(_: Anyone, request: Request, id: Str, choice: Choice, detail: Detail) -> Response {
   database.read(request, state => {
-    page.html(200, pages.of_show(id, chosen_show(state, id, choice), choice.set))
+    page.html(200, pages.of_show(id, chosen_show(state, id, choice), choice.set, detail.depth))
   })
 }
 
