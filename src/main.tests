@@ -681,10 +681,11 @@ fn modeled_warning(names: [Text]) -> Text {
 }
 
 fn expect_page_as_modeled(page: Reply, show: Show, lines: [model.Line]) {
+  verdict = modeled_verdict(model.lines(show))
   warning = modeled_warning(model.lone_groups(show))
   next = if show.sets.is_empty() { "\n<p>Levels are in dB" } else { "<ul class='sets'>" }
-  expect page.body.contains("{modeled_verdict(lines)}\n{warning}{next}")
-  expect page.body.count("class='verdict") == 1 and page.body.contains(modeled_verdict(lines))
+  expect page.body.contains("{verdict}\n{warning}{next}")
+  expect page.body.count("class='verdict") == 1 and page.body.contains(verdict)
   expect page.contains("The clip point is {in_decibels(show.clip_point)} dB.")
   expect page_rows(page) == lines.flat_map(line => modeled_page_rows(show, line))
 
@@ -1314,5 +1315,30 @@ test "a short page's line is red if a bus that's folded into it clips" with scen
     expect page.contains("2 buses will clip: Kit, Choir.")
     expect is_all_red(block_with(page, "Band (+3)|0.00|14.41|3.59|CLIPS"))
     expect not block_with(page, "Master|-10.00|9.58|8.42|OK").shows(:red)
+  })
+}
+
+test "a short page and sheet say what the model does, at any depth" (seed: u64) with scenarios {
+  with_server(() => {
+    var rng = random.new(seed)
+    spread = [0, 3, 600, 20_000][rng.below(4)]
+    var show = model.random_show_with_sets(edit rng, spread)
+    if rng.below(3) == 0 { show.sets = [] }
+    path = save(json.encode_deep(show))
+
+    deepest = model.lines(show).map(line => line.feeds_into.size + 1).max() else 1
+    depth = 1 + rng.below(deepest)
+    var query = "depth={depth}"
+    if rng.below(3) == 0 and rng.choice(copy show.sets) is some(set) {
+      query.add("&set={set.name.percent_encode()}")
+      show.sets = [set]
+    }
+
+    lines = model.short_lines(show, depth)
+    page = get("{path}/headroom?{query}")
+    expect_page_as_modeled(page, show, lines)
+    expect_colors_as_modeled(page, lines)
+    expect_set_list_as_modeled(page, show)
+    expect_sheet_as_modeled(get("{path}/headroom.csv?{query}"), show, lines)
   })
 }

@@ -83,6 +83,29 @@ pub fn lines(show: Show) -> List<Line> {
   })
 }
 
+// Lists the buses down to this depth. To see what a line at that depth stands for, it takes that
+// bus off the rig, and works it out as a show of its own.
+pub fn short_lines(show: Show, depth: Int) -> List<Line> {
+  bare = rig_lines(show)
+  var found = List<Line>()
+  for at, full in lines(show) {
+    own_depth = full.feeds_into.size + 1
+    if own_depth > depth { continue }
+    var line = copy full
+    if own_depth == depth and not line.bus.buses.is_empty() {
+      branch = Show { ..show, master: bare[at].bus }
+      line.bus.name = "{line.bus.name} (+{all_buses(branch.master).size - 1})"
+      line.clips = lines(branch).any(each => each.clips)
+      line.clips_in =
+        show.sets.filter(set => lines_in(branch, set).any(each => each.clips)).map(set => set.name)
+    }
+
+    found.push(line)
+  }
+
+  found
+}
+
 fn lines_in(show: Show, set: BandSet) -> List<Line> {
   rig_lines(Show { ..show, master: by_hand(show.master, set) })
 }
