@@ -75,7 +75,7 @@ fn deepest(take buses: List<Bus>) -> Bus {
 }
 
 // Saves the show, and returns the buses of its JSON. Each report has to come within 10 s, and the
-// page and the sheet have to hold `text`.
+// page and the sheet have to hold `text`, whether they're full or short.
 fn reported(api: web.Client, show: Show, text: Str) -> List<BusReport> {
   id = api.post_json<Saved>("/shows", json.encode_deep(show)).id
   bodies = ["headroom", "headroom.csv", "headroom.json"].map(report => {
@@ -87,6 +87,13 @@ fn reported(api: web.Client, show: Show, text: Str) -> List<BusReport> {
   })
 
   check(bodies[..2].all(body => body.contains(text)), "the page or the sheet of {show.name}")
+  for (report, depth) in [("headroom", 1), ("headroom.csv", 15)] {
+    began = Clock.monotonic()
+    body = api.get("/shows/{id}/{report}?depth={depth}").body
+    took = Clock.monotonic() - began
+    check(took < 10s and body.contains(text), "the short {report} of {show.name}, in {took}")
+  }
+
   json.decode<Report>(bodies[2]).buses
 }
 
@@ -151,6 +158,15 @@ fn main() {
 
   sheet = api.get("/shows/{id}/headroom.csv").body
   check(sheet.split('\n').count() == 1_002 and sheet.contains("-3672.04"), "the sheet")
+
+  short_page = api.get("/shows/{id}/headroom?depth=1").body
+  check(
+    short_page.contains("16 buses will clip") and short_page.contains("(+999)"),
+    "the short page",
+  )
+
+  short_sheet = api.get("/shows/{id}/headroom.csv?depth=15").body
+  check(short_sheet.split('\n').count() == 17 and short_sheet.contains("(+985)"), "the short sheet")
 
   check_most_lone_groups(api)
 
