@@ -37,9 +37,9 @@ spec fn stands_for(line: Row, covered: [Row]) -> Bool {
 
 spec fn listed_count(rows: [Row], depth: Int) -> Int { rows.count(row => row.above.size < depth) }
 
-// True if there's a line for each listed row before `end`, in order.
-spec fn are_lines_of(lines: [Row], rows: [Row], end: Int, depth: Int) -> Bool {
-  0 <= end <= rows.size and lines.size == listed_count(rows[..end], depth) and every at in 0..end {
+// True if there's a line for each listed row, in order.
+spec fn are_lines_of(lines: [Row], rows: [Row], depth: Int) -> Bool {
+  lines.size == listed_count(rows, depth) and every at in 0..rows.size {
     if rows[at].above.size < depth {
       lines.get(listed_count(rows[..at], depth)) is some(line)
         and stands_for(line, covered_by(rows, at, depth))
@@ -50,7 +50,7 @@ spec fn are_lines_of(lines: [Row], rows: [Row], end: Int, depth: Int) -> Bool {
 // With no depth, this returns the full table.
 pub fn fold(take rows: List<Row>, depth: Depth?, sets: [BandSet]) -> List<Row> {
   claim match depth {
-    some(deepest) => are_lines_of(result, old rows, (old rows).size, deepest)
+    some(deepest) => are_lines_of(result, old rows, deepest)
     none => identical(result, old rows)
   }
 
@@ -63,7 +63,6 @@ pub fn fold(take rows: List<Row>, depth: Depth?, sets: [BandSet]) -> List<Row> {
   var lines = List<Row>()
   spec var done = 0  // The lines so far stand for this many rows.
   for at, row in rows {
-    invariant are_lines_of(lines, rows, at, deepest)
     invariant 0 <= done <= rows.size and every i in at..done { not is_listed(rows[i], deepest) }
     invariant if rows.size > 0 and is_listed(rows[0], deepest) {
       at <= done
