@@ -58,6 +58,16 @@ Each bus is then reported in its worst set, which is the one that makes it loude
 
 **If a show has sets, only they count.** To check the bare rig too, add a set with no changes, like House.
 
+## A short table for the desk
+
+If the sheet is too long, add `?depth=N` to it or to the page, where N is from 1 to 16. The master is at depth 1, and the buses that feed it are at 2. With the show's `id` in place of ID, this gets a sheet of just those:
+
+    curl -OJ '127.0.0.1:8080/shows/ID/headroom.csv?depth=2'
+
+Each deeper bus is folded into the listed bus that it goes through, so "Drums (+4)" stands for Drums and four more. It works with a set too, as in `?set=Jazz&depth=2`.
+
+**A line says CLIPS if any bus that it stands for clips,** and "Clips in" has the sets in which any does. Its numbers are always the listed bus's own. So if a line has headroom and still says CLIPS, the trouble is in a folded bus, and the listed bus's trim won't cure it. The page's verdict names that bus, and "All buses" leads to the full table.
+
 ## Routes
 
 | Route | What it does |
@@ -81,26 +91,28 @@ These hold for every show that's within the limits in NOTES.md. The first five a
 - Adding, removing or changing a muted channel changes the level of no bus.
 - Reordering a bus's channels, or the buses that feed it, changes neither its level nor that of any bus above it.
 - A set's levels are those of the rig with that set's changes made, and no other set's.
-- The table behind the page, the sheet and the JSON has each bus once, with that bus's own level. If there are sets, that's its highest level in any of them, so a bus that clips in any set has the status `clips`. Its headroom is the show's clip point minus that level, and its status is `clips` exactly when none is left.
+- The full table behind the page, the sheet and the JSON has each bus once, with that bus's own level. If there are sets, that's its highest level in any of them, so a bus that clips in any set has the status `clips`. Its headroom is the show's clip point minus that level, and its status is `clips` exactly when none is left.
 - In that table, a bus names the first set that gives it its highest level, and has that set's trim and channels. It lists exactly the sets in which it clips, in order. One that's always silent names no set, and has the first set's trim and channels.
 - Each set is listed, in order, with the least headroom of any bus in it and a status to match.
+- Folding a table leaves a line for each bus down to the depth, in order, with the trim, level, headroom, channels and worst set that it had. A line has the status `clips` if its own row does, or one of the deeper rows that directly follow it, and otherwise keeps its status. So a short table shows a clip exactly when the full one does. With no depth, the table is unchanged.
 - The verdict that the page is given names exactly the buses that clip. If none does, it has the least headroom of any bus, or says that all are silent.
 - The page and the JSON are given exactly the groups that have one channel in the whole show, muted or not. Each is named as it was typed, in the order of the table's buses and their channels.
 - Working out the page, the sheet and the JSON's report always ends, and never panics. That leaves out running out of stack, memory or time, and the routes that fetch the show and send the reply.
 
-The proofs stop at the table, the verdict and the lists of sets and lone groups, so writing those out as HTML, CSV and JSON is only tested. So are which group names count as the same, and picking out one set for `?set=`.
+The proofs stop at the table, the verdict and the lists of sets and lone groups, so writing those out as HTML, CSV and JSON is only tested. So are which group names count as the same, and picking out one set for `?set=`. Of a short table, it's only tested that the page and the sheet fold to the depth that was asked for, that a line's folded rows are the buses that go through it, and that its name, its count and its "Clips in" are right.
 
 ## What's only tested
 
-- The page, the sheet and the JSON say the right thing of every bus, so one that will clip is never shown as safe. The page and the JSON also name the right lone groups. They're compared with a floating-point model, through the server, on random shows up to 16 deep, with and without sets.
+- The page, the sheet and the JSON say the right thing of every bus, so one that will clip is never shown as safe. The page and the JSON also name the right lone groups. They're compared with a floating-point model, through the server, on random shows up to 16 deep, with and without sets, in full and at a random depth.
 - One set's reports are those of a show with that set alone, and the page's links lead to it whatever its name.
+- A short page's links keep its depth, apart from "All buses" and "All shows". A bad depth is refused, with the field, and the JSON ignores it.
 - A show is refused, with the field, if a set's name is repeated, or a change's name is repeated, unknown or shared.
 - By the page's own style sheet, a bus that will clip has a red row and a red verdict, with no green in either. A set that will clip is red in the same way. The tests work those colors out from the HTML and CSS, without a browser.
 - Each bus's level is right to the nearest hundredth. The table of decibels is checked at every entry, and levels are compared with that model, with up to 4,000 channels.
 - Group names match whatever their case, blanks or invisible characters. That's tried with each such character in Unicode, and on random spellings.
 - A number with a decimal point is refused by POST and PUT, with its field, wherever it is in a random show.
 - Saving, replacing or deleting a show is all or nothing, and once it's acknowledged it outlasts crashes, power failures and a full disk. A retry with the same `idempotency-key` header doesn't save a show twice.
-- The largest show gets its reports from the built server, and a deep show's take about as long as a flat one's. With 30 sets, the slowest show that we know of gets each report within 10 seconds. It takes about one.
+- The largest show gets its reports from the built server, and a deep show's take about as long as a flat one's. With 30 sets, the slowest show that we know of gets each report, full or short, within 10 seconds. It takes about one.
 
 ## What's checked as it runs
 
