@@ -83,23 +83,41 @@ Each deeper bus is folded into the listed bus that it goes through, so "Drums (+
 
 ## What's proved
 
-These hold for every show that's within the limits in NOTES.md. The first five are about one rig, which may be the rig as a set has changed it.
+These hold for every show that's within the limits in NOTES.md. **The proofs cover what's worked out for a report. Writing that out as a page, a sheet or JSON is only tested.** So is picking the set and the depth that you asked for.
 
-- A bus's level is the sum of the unmuted channels that reach it, after their faders and every trim on the way, rounded once. A group adds as amplitudes, and the rest as power. A bus is silent exactly when no such channel reaches it. The sum is in fixed point, and it's only tested that converting to and from decibels is accurate.
-- If just two unmuted channels reach a bus, at the same level, they rise by 6.02 dB if they're in one group and by 3.01 dB if they aren't, whichever buses they came through. A channel by itself keeps its level, apart from the trims.
-- A bus is never quieter than any unmuted channel or any bus that feeds it, after its trim.
-- Adding, removing or changing a muted channel changes the level of no bus.
-- Reordering a bus's channels, or the buses that feed it, changes neither its level nor that of any bus above it.
+### Levels
+
+In a show with sets, these hold within each set. The whole show's table can take its rows from different sets, so there a bus may read lower than one that feeds it.
+
+- A bus's level is the sum of the unmuted channels that reach it, after their faders and every trim on the way, rounded once. A group adds as amplitudes, and the rest as power. It's only tested that converting to and from decibels is accurate.
+- A bus is silent exactly when no unmuted channel reaches it.
+- A channel by itself keeps its level, apart from the trims. If just two reach a bus, at the same level, they rise by 6.02 dB if they're in one group and by 3.01 dB if they aren't, whichever buses they came through.
+- Apart from its own trim, a bus is never quieter than an unmuted channel or a bus that feeds it.
+- Adding, removing or changing a muted channel changes no bus's level.
+- Reordering a bus's inputs changes neither its level nor that of any bus above it.
+
+Which spellings count as the same group is only tested, both for levels and for the warning of lone groups.
+
+### Reports
+
+- The full table has each bus once, with its own level. Its headroom is the clip point minus that level, and it's marked as clipping exactly when none is left.
+- The verdict names exactly the buses that clip. If none does, it gives the least headroom of any bus, or says that all are silent.
+- The lone groups are exactly those with one channel in the whole show, muted or not. They're named as typed, in the order of the full table.
+- Working out a report always ends, and never crashes, unless it runs out of stack, memory or time. Fetching the show and sending the reply are only tested.
+
+### Sets
+
 - A set's levels are those of the rig with that set's changes made, and no other set's.
-- The full table behind the page, the sheet and the JSON has each bus once, with that bus's own level. If there are sets, that's its highest level in any of them, so a bus that clips in any set has the status `clips`. Its headroom is the show's clip point minus that level, and its status is `clips` exactly when none is left.
-- In that table, a bus names the first set that gives it its highest level, and has that set's trim and channels. It lists exactly the sets in which it clips, in order. One that's always silent names no set, and has the first set's trim and channels.
+- Each bus is reported in the set that makes it loudest, with that set's name, trim and channels. The first set wins a tie. A bus that's always silent names no set, and has the first set's trim and channels.
+- In the full table, a bus that clips in any set is marked as clipping, and lists exactly the sets in which it does, in order.
 - Each set is listed, in order, with the least headroom of any bus in it and a status to match.
-- Folding a table leaves a line for each bus down to the depth, in order, with the trim, level, headroom, channels and worst set that it had. A line has the status `clips` if its own row does, or one of the deeper rows that directly follow it, and otherwise keeps its status. So a short table shows a clip exactly when the full one does. With no depth, the table is unchanged.
-- The verdict that the page is given names exactly the buses that clip. If none does, it has the least headroom of any bus, or says that all are silent.
-- The page and the JSON are given exactly the groups that have one channel in the whole show, muted or not. Each is named as it was typed, in the order of the table's buses and their channels.
-- Working out the page, the sheet and the JSON's report always ends, and never panics. That leaves out running out of stack, memory or time, and the routes that fetch the show and send the reply.
 
-The proofs stop at the table, the verdict and the lists of sets and lone groups, so writing those out as HTML, CSV and JSON is only tested. So are which group names count as the same, and picking out one set for `?set=`. Of a short table, it's only tested that the page and the sheet fold to the depth that was asked for, that a line's folded rows are the buses that go through it, and that its name, its count and its "Clips in" are right.
+### Short tables
+
+- Each bus down to the depth has a line, in order, with the same trim, level, headroom, channels and worst set as in the full table. With no depth, nothing is folded.
+- A line is marked as clipping if its own bus clips, or one that's folded into it. Otherwise it keeps its status. So a short table shows a clip exactly when the full one does.
+
+It's only tested that each deeper bus is folded into the bus that it goes through, and that a line's name, its "(+N)" and its "Clips in" are right.
 
 ## What's only tested
 
