@@ -1342,3 +1342,29 @@ test "a short page and sheet say what the model does, at any depth" (seed: u64) 
     expect_sheet_as_modeled(get("{path}/headroom.csv?{query}"), show, lines)
   })
 }
+
+// The vocal is safe in Jazz, and clips by 2 dB in Rock.
+const two_bands = """
+  \{"name": "Gig",
+   "master": \{"name": "Master", "channels": [\{"name": "Vocal", "peak": -500}]},
+   "sets": [\{"name": "Jazz"}, \{"name": "Rock", "channels": [\{"name": "Vocal", "peak": 200}]}]}
+  """
+
+test "a request that names one set doesn't delete or replace the show" with scenarios {
+  with_server(() => {
+    path = save(two_bands)
+    for query in ["set=Rock", "set=Punk", "set="] {
+      expect_field_refused(anonymous().delete("{path}?{query}"), "set")
+    }
+
+    expect_field_refused(anonymous().delete("{path}?bus=Master"), "bus")
+    expect_field_refused(anonymous().put("{path}?set=Rock", club), "set")
+    expect holds(path, two_bands)
+
+    power_loss()
+    start([])
+    expect holds(path, two_bands)
+    expect anonymous().put(path, club).status() == 204 and holds(path, club)
+    expect anonymous().delete(path).status() == 204 and get(path).status() == 404
+  })
+}
