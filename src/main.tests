@@ -1368,3 +1368,60 @@ test "a request that names one set doesn't delete or replace the show" with scen
     expect anonymous().delete(path).status() == 204 and get(path).status() == 404
   })
 }
+
+// Each is a query parameter's name as it's sent, and as it's meant.
+const parameter_names: List<(Text, Text)> = [
+  ("set", "set"),
+  ("depth", "depth"),
+  ("from", "from"),
+  ("id", "id"),
+  ("SET", "SET"),
+  ("%73et", "set"),
+  ("set%5B%5D", "set[]"),
+  ("my+band", "my band"),
+  ("b%C3%BCs", "büs"),
+  ("%zz", "%zz"),
+  ("%FF", "\u{fffd}"),
+  ("?set", "?set"),
+  (";", ";"),
+]
+
+const parameter_values: List<Text> = ["", "=", "=Rock", "=Jazz", "=1", "=%", "=a=b", "=?"]
+
+// Each body but the first is a mistake too, such as the one set that the caller meant to replace.
+const replacements: List<Text> = [club, rock, "", "\{", club.replace("1800", "18.0")]
+
+test "no write with a query changes a saved show, whatever the query and the body" (seed: u64)
+    with scenarios {
+  with_server(() => {
+    var rng = random.new(seed)
+    path = save(two_bands)
+    for _ in 0..10 {
+      names =
+        List.filled_by(1 + rng.below(3), _ => parameter_names[rng.below(parameter_names.size)])
+      pairs = names.map(((sent, _)) => sent + parameter_values[rng.below(parameter_values.size)])
+      address = "{path}?{"&".repeat(rng.below(2))}{pairs.join("&")}"
+      body = replacements[rng.below(replacements.size)]
+      for reply in [anonymous().delete(address), anonymous().put(address, body)] {
+        expect reply.status() == 400 and names.any(((_, meant)) => meant == reply.text_at("field"))
+      }
+
+      for method in ["POST", "PATCH"] {
+        expect anonymous().call(method, address, body).status() == 405
+      }
+
+      expect holds(path, two_bands)
+    }
+  })
+}
+
+test "a parameter needs no name to be refused, but a bare ? isn't one" with scenarios {
+  with_server(() => {
+    path = save(two_bands)
+    expect anonymous().delete("{path}?=Rock").status() == 400 and holds(path, two_bands)
+    expect_field_refused(anonymous().delete("/shows/unknown?set=Rock"), "set")
+
+    expect anonymous().put("{path}?", club).status() == 204 and holds(path, club)
+    expect anonymous().delete("{path}?&").status() == 204
+  })
+}
