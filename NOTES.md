@@ -16,6 +16,7 @@
 10. A set's levels are exactly what I'd get by making its changes on the rig by hand, whatever the other sets say.
 11. The whole show's report gives each bus its highest level in any set, so one that clips in any set is never shown there as safe.
 12. Folding changes no number: each trim, level and headroom in a short table is the one that the full table gives that bus.
+13. A request that names one set never deletes or replaces my show.
 
 In a show with sets, rules 1 to 4 hold within each set, and a report of one set answers for that set alone.
 
@@ -36,6 +37,7 @@ In a show with sets, rules 1 to 4 hold within each set, and a report of one set 
 - A show has at most 4,000 channels and 1,000 buses, which are at most 16 deep, counting the master. A show that breaks one of these limits, or has an unknown field, gets 400. One over 2 MB gets 413, even a fetched show that's sent back, which has grown by its defaults.
 - The server keeps at most 10,000 shows. Saving another gets 409. Shows have no total size, and they're all kept in memory. Once that's full, saving gets 507 and the largest reports may get 503, but deleting still works.
 - PUT replaces the whole show. If two people edit one, the later save wins.
+- A PUT or DELETE of a show with any query parameter, even an empty one, gets 400 and changes nothing. The field is the first parameter. That comes before a mistake in the body or an unknown id, but after 413. A bare `?` isn't a parameter.
 
 ### Sets
 - A show has at most 30 sets. A set may change a channel's peak, fader or mute, and a bus's trim. What it leaves out is as on the rig, and nothing carries over between sets. Groups and routing belong to the rig, so lone groups ignore sets.

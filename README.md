@@ -58,6 +58,8 @@ Each bus is then reported in its worst set, which is the one that makes it loude
 
 **If a show has sets, only they count.** To check the bare rig too, add a set with no changes, like House.
 
+To change or remove one set, fetch the show, edit its `sets`, and send it all back with `PUT`.
+
 ## A short table for the desk
 
 If the sheet is too long, add `?depth=N` to it or to the page, where N is from 1 to 16. The master is at depth 1, and the buses that feed it are at 2. With the show's `id` in place of ID, this gets a sheet of just those:
@@ -74,7 +76,7 @@ Each deeper bus is folded into the listed bus that it goes through, so "Drums (+
 |-|-|
 | `POST /shows` | Saves a show, and returns its `id` |
 | `GET /shows` | Lists the shows, newest first. For more, pass the reply's `next` as `?from=` |
-| `GET`, `PUT` or `DELETE /shows/:id` | Fetches, replaces or deletes a show |
+| `GET`, `PUT` or `DELETE /shows/:id` | Fetches, replaces or deletes a whole show. A `PUT` or `DELETE` with any query parameter is refused |
 | `GET /` | The page that lists the shows |
 | `GET /shows/:id/headroom` | The page with the bus tree |
 | `GET /shows/:id/headroom.csv` | The sheet |
@@ -129,6 +131,7 @@ It's only tested that each deeper bus is folded into the bus that it goes throug
 - Each bus's level is right to the nearest hundredth. The table of decibels is checked at every entry, and levels are compared with that model, with up to 4,000 channels.
 - Group names match whatever their case, blanks or invisible characters. That's tried with each such character in Unicode, and on random spellings.
 - A number with a decimal point is refused by POST and PUT, with its field, wherever it is in a random show.
+- A PUT or DELETE with a query parameter, such as `?set=`, is refused with that field, and changes nothing. That's tried on random queries.
 - Saving, replacing or deleting a show is all or nothing, and once it's acknowledged it outlasts crashes, power failures and a full disk. A retry with the same `idempotency-key` header doesn't save a show twice.
 - The largest show gets its reports from the built server, and a deep show's take about as long as a flat one's. With 30 sets, the slowest show that we know of gets each report, full or short, within 10 seconds. It takes about one.
 

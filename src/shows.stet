@@ -1,7 +1,8 @@
 // The routes that save, list, fetch and remove shows.
 import error
 import json { Json }
-import server/http { Anyone, Body, Created, NoLimit, Reply, Request, Response }
+import url
+import server/http { Anyone, Body, Created, Later, NoLimit, Reply, Request, Response }
 import server/rules
 import server/verbs { Verbs }
 import ./rig { Show }
@@ -11,13 +12,11 @@ import ./state { database }
 pub fn add_routes(edit router: http.Router<()>) {
   router.read("GET /shows", list)
   router.read("GET /shows/:id", fetch)
+  router.write("PUT /shows/:id", replace_show)
   router.write("DELETE /shows/:id", remove)
 
   // allow(mass-assignment): a show holds only what the engineer enters.
   router.write("POST /shows", add)
-
-  // allow(mass-assignment): a show holds only what the engineer enters.
-  router.write("PUT /shows/:id", replace_show)
 }
 
 const page_size = 100
@@ -72,7 +71,27 @@ fn add(_: Anyone<NoLimit>, request: Request, show: Show, body: Body) -> Response
   })
 }
 
-fn replace_show(_: Anyone<NoLimit>, request: Request, id: Str, show: Show, body: Body) -> Response {
+// The server ignores a parameter that a route doesn't read, so `?set=Rock` would act on the whole
+// show, where its sender meant one set.
+fn refuse_query(request: Request) {
+  query = request.target().cut('?').1 else return
+  first = url.parse_query(query).first() else return
+  refusal = error.bad_request("isn't allowed, since this acts on the whole show")
+  fail error.with_field(refusal, first.name)
+}
+
+// The query is refused before the body is read, since the body may then be just a set.
+fn replace_show(
+  _: Anyone<NoLimit>,
+  request: Request,
+  id: Str,
+  sent: Later<Show>,
+  body: Body,
+) -> Response {
+  refuse_query(request)
+
+  // allow(mass-assignment): a show holds only what the engineer enters.
+  show = sent.read()
   refuse_mistakes(show, body)
   database.write(request, rules.no_caller(), (state, _) => {
     if not state.shows.has(id) { fail error.not_found() }
@@ -82,6 +101,7 @@ fn replace_show(_: Anyone<NoLimit>, request: Request, id: Str, show: Show, body:
 }
 
 fn remove(_: Anyone<NoLimit>, request: Request, id: Str) -> Response {
+  refuse_query(request)
   database.write(request, rules.no_caller(), (state, _) => {
     if not state.shows.has(id) { fail error.not_found() }
     state.shows.remove(id)
