@@ -1425,3 +1425,36 @@ test "a parameter needs no name to be refused, but a bare ? isn't one" with scen
     expect anonymous().delete("{path}?&").status() == 204
   })
 }
+
+fn sheet_cells(download: Reply) -> List<List<Text>> {
+  csv.rows(download.body.trim_prefix("\u{feff}"), ',')
+}
+
+// Returns the name that a browser saves the download as.
+fn file_name(download: Reply) -> Text {
+  disposition = download.header("content-disposition")
+  encoded = disposition.cut_text("filename*=UTF-8''").1 else return disposition.split('"').list()[1]
+  encoded.percent_decode() else panic("the file's name is badly encoded")
+}
+
+test "one set's sheet says so in its first heading and its file name" with scenarios {
+  with_server(() => {
+    sheet = "{save(two_bands)}/headroom.csv"
+    headings = "Feeds into|Trim (dB)|Level (dB)|Clip point (dB)|Headroom (dB)|Status|Set|Clips in"
+    for query in ["set=Jazz", "set=Jazz&depth=1"] {
+      own = get("{sheet}?{query}")
+      expect file_name(own) == "Gig - Jazz headroom.csv"
+      expect sheet_rows(own)
+        == ["Bus (Jazz only)|{headings}", "Master||0.00|-5.00|0.00|5.00|OK|Jazz|"]
+    }
+
+    whole = get(sheet)
+    expect file_name(whole) == "Gig headroom.csv"
+    expect sheet_rows(whole) == ["Bus|{headings}", "Master||0.00|2.00|0.00|-2.00|CLIPS|Rock|Rock"]
+
+    name = `Bo, "Jo"`
+    renamed = save(two_bands.replace(`"Jazz"`, json.quote(name)))
+    first_row = sheet_cells(get("{renamed}/headroom.csv?set={name.percent_encode()}"))[0]
+    expect first_row.size == 9 and first_row[0] == `Bus (Bo, "Jo" only)`
+  })
+}
