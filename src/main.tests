@@ -1161,14 +1161,16 @@ test "a set's reports are those of a show with that set alone, and match its cha
     query = "?set={set.name.percent_encode()}"
 
     alone = save(json.encode_deep(Show { ..show, sets: [set] }))
-    expect all_reports(path, query)[1..] == all_reports(alone)[1..]
+    (own, whole) = (all_reports(path, query), all_reports(alone))
+    heading = "Bus ({set.name} only),"
+    expect own[1] == whole[1].replace("\u{feff}Bus,", "\u{feff}{heading}") and own[2] == whole[2]
     expect page_rows(get("{path}/headroom{query}")) == page_rows(get("{alone}/headroom"))
 
     by_hand =
       save(json.encode_deep(Show { ..show, master: model.by_hand(show.master, set), sets: [] }))
     expect sheet_rows(get("{path}/headroom.csv{query}"))
-        .map(row => row.split('|').list()[..7].join("|"))
-      == sheet_rows(get("{by_hand}/headroom.csv"))
+        .map(row => row.split('|').list()[..7].join("|"))[1..]
+      == sheet_rows(get("{by_hand}/headroom.csv"))[1..]
   })
 }
 
@@ -1456,5 +1458,38 @@ test "one set's sheet says so in its first heading and its file name" with scena
     renamed = save(two_bands.replace(`"Jazz"`, json.quote(name)))
     first_row = sheet_cells(get("{renamed}/headroom.csv?set={name.percent_encode()}"))[0]
     expect first_row.size == 9 and first_row[0] == `Bus (Bo, "Jo" only)`
+  })
+}
+
+const set_name_parts: List<Text> = [
+  "Jazz", "Bus", "only)", " ", ",", "\"", "'", ";", "%41", "&", "/", "\r\n", "é", "🎸", "רוק",
+]
+
+test "a sheet names a set in its heading and file name exactly when it's of that set only" (
+  seed: u64,
+) with scenarios {
+  with_server(() => {
+    var rng = random.new(seed)
+    var show = model.random_show_with_sets(edit rng, 600)
+    for at, edit set in show.sets {
+      parts = List.filled_by(rng.below(5), _ => set_name_parts[rng.below(set_name_parts.size)])
+      set.name = "{parts.join("")}{at}"
+    }
+
+    if rng.below(3) == 0 { show.sets.truncate(1) }
+    sheet = "{save(json.encode_deep(show))}/headroom.csv"
+    for depth in ["", "depth={1 + rng.below(16)}&"] {
+      whole = get("{sheet}?{depth}")
+      headings = sheet_cells(whole)[0]
+      expect headings[0] == "Bus" and file_name(whole) == "Gig headroom.csv"
+      for set in show.sets {
+        own = get("{sheet}?{depth}set={set.name.percent_encode()}")
+        expect sheet_cells(own)[0] == ["Bus ({set.name} only)"] + headings[1..]
+
+        // A file's name can't hold a slash or a control character.
+        expect file_name(own)
+          == "Gig - {set.name.replace("/", "_").replace("\r\n", "__")} headroom.csv"
+      }
+    }
   })
 }
