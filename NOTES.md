@@ -17,6 +17,7 @@
 11. The whole show's report gives each bus its highest level in any set, so one that clips in any set is never shown there as safe.
 12. Folding changes no number: each trim, level and headroom in a short table is the one that the full table gives that bus.
 13. A request that names one set never deletes or replaces my show.
+14. A sheet of one set always says that it's of that set only.
 
 In a show with sets, rules 1 to 4 hold within each set, and a report of one set answers for that set alone.
 
@@ -50,7 +51,8 @@ In a show with sets, rules 1 to 4 hold within each set, and a report of one set 
 - In the JSON, each bus has `set`, its worst set or null, and `clips_in`, the sets in which it clips, in the show's order. `sets` has each set's name, the least headroom of any bus in it (null if all are silent) and a status to match. With no sets, those are null, `[]` and `[]`.
 - Only a show with sets has the last two columns "Set" and "Clips in", on its sheet and its page. The sheet guards set names against formulas, as it does bus names.
 - The page lists the sets above the table, after the verdict and any warning. Each has its headroom and status, is colored as a bus is, and links to its own page.
-- `?set=NAME` on any report answers as if the show had that set alone, even in the sheet's file name. That page names the set in its heading, links back to the whole show, and downloads that set's sheet. An unknown or empty name gets 404.
+- `?set=NAME` on any report answers as if the show had that set alone, except that the page and the sheet say which set it is. That page names the set in its heading, links back to the whole show, and downloads that set's sheet. An unknown or empty name gets 404.
+- With `?set=Jazz`, the sheet of the show Gig is named "Gig - Jazz headroom.csv", and its first heading is "Bus (Jazz only)". That goes for any depth, and for a show's only set. In a file's name, a slash or a control character becomes `_`.
 
 ### Short tables
 - `?depth=N` on the page or the sheet lists the buses down to depth N, where the master is at 1. Each deeper bus is folded into the listed bus that it goes through, and the page leaves out its channels. The JSON ignores `depth`, even a bad one.

@@ -52,7 +52,7 @@ If bands take turns on one rig, give the show a set for each, up to 30. A set li
         {"name": "Rock", "channels": [{"name": "Kick in", "peak": -100}]},
         {"name": "Jazz", "buses": [{"name": "Drums", "trim": -600}]}]}'
 
-Each bus is then reported in its worst set, which is the one that makes it loudest. Here Drums clips in House and Rock, and its worst set is Rock, by 2.08 dB. Add `?set=Jazz` to the page, the sheet or the JSON to see that set alone, where nothing clips.
+Each bus is then reported in its worst set, which is the one that makes it loudest. Here Drums clips in House and Rock, and its worst set is Rock, by 2.08 dB. Add `?set=Jazz` to the page, the sheet or the JSON to see that set alone, where nothing clips. That sheet is named "Gig - Jazz headroom.csv", and its first heading is "Bus (Jazz only)", so that it can't pass for the whole show's.
 
 **A set can only change channels and buses whose names are unique,** a channel's among the rig's channels and a bus's among its buses. Names have to match exactly as typed, or the show is refused.
 
@@ -124,7 +124,7 @@ It's only tested that each deeper bus is folded into the bus that it goes throug
 ## What's only tested
 
 - The page, the sheet and the JSON say the right thing of every bus, so one that will clip is never shown as safe. The page and the JSON also name the right lone groups. They're compared with a floating-point model, through the server, on random shows up to 16 deep, with and without sets, in full and at a random depth.
-- One set's reports are those of a show with that set alone, and the page's links lead to it whatever its name.
+- One set's reports have the rows of a show with that set alone, and the page's links lead to it whatever its name. Its sheet names it in the first heading and the file name, at any depth, and no other sheet does.
 - A short page's links keep its depth, apart from "All buses" and "All shows". A bad depth is refused, with the field, and the JSON ignores it.
 - A show is refused, with the field, if a set's name is repeated, or a change's name is repeated, unknown or shared.
 - By the page's own style sheet, a bus that will clip has a red row and a red verdict, with no green in either. A set that will clip is red in the same way. The tests work those colors out from the HTML and CSS, without a browser.

@@ -98,6 +98,7 @@ fn as_json(_: Anyone, request: Request, id: Str, choice: Choice) -> Report {
 fn as_sheet(_: Anyone, request: Request, id: Str, choice: Choice, detail: Detail) -> Response {
   database.read(request, state => {
     show = chosen_show(state, id, choice)
-    sheets.download("{show.name} headroom.csv", sheet.of_show(show, detail.depth))
+    subject = if choice.set is some(name) { "{show.name} - {name}" } else { "{show.name}" }
+    sheets.download("{subject} headroom.csv", sheet.of_show(show, choice.set, detail.depth))
   })
 }

@@ -8,7 +8,8 @@ import ./rig { Show }
 // A silent bus's numbers are left empty, so that a spreadsheet doesn't take them for zero.
 fn number_cell(hundredths: Int?) -> Text { decibels.text(hundredths else return "") }
 
-pub fn of_show(show: Show, depth: Depth?) -> csv.Writer {
+// `chosen` names the set, if this is the sheet of one set and not of the whole show.
+pub fn of_show(show: Show, chosen: Text?, depth: Depth?) -> csv.Writer {
   claim never panics except ["deep recursion"]
   claim terminates
 
@@ -28,9 +29,17 @@ pub fn of_show(show: Show, depth: Depth?) -> csv.Writer {
 
   // The last two columns are only for a show that has sets.
   width = if show.sets.is_empty() { 7 } else { 9 }
+  first_heading: Text = if chosen is some(name) { "Bus ({name} only)" } else { "Bus" }
   headings: List<Text> = [
-    "Bus", "Feeds into", "Trim (dB)", "Level (dB)", "Clip point (dB)", "Headroom (dB)", "Status",
-    "Set", "Clips in",
+    first_heading,
+    "Feeds into",
+    "Trim (dB)",
+    "Level (dB)",
+    "Clip point (dB)",
+    "Headroom (dB)",
+    "Status",
+    "Set",
+    "Clips in",
   ]
   sheet.write_row(headings[..width])
   for row in folding.fold(headroom.table_of(show).rows, depth, show.sets) {
