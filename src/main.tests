@@ -1493,3 +1493,37 @@ test "a sheet names a set in its heading and file name exactly when it's of that
     }
   })
 }
+
+// Saves a show whose master has a channel at this peak in each of the groups, and returns its path.
+fn save_groups(groups: [Str], peak: Int) -> Text {
+  channels = groups.map(group => {
+    json.object().put("name", "Mic").put("peak", peak).put("group", group).finish()
+  })
+
+  save(gig(channels.join(",")))
+}
+
+test "a character that can't be seen doesn't split a group, and is kept as typed" with scenarios {
+  (first, second) =
+    each(("kick", "kick\u{0}"), ("kick", "ki\u{7f}ck\u{fffc}"), ("kick in", "kick\u{2800}in"))
+
+  with_server(() => {
+    path = save_groups([first, second], -500)
+    report = get("{path}/headroom.json")
+    expect report.int_at("buses.0.level") == 102 and report.text_at("buses.0.status") == "clips"
+    expect report.json_at("lone_groups") == "[]"
+    expect get(path).text_at("master.channels.1.group") == second
+
+    doubled = save_groups([first, first, second, second], -1_100)
+    expect get("{doubled}/headroom.json").int_at("buses.0.level") == 104
+  })
+}
+
+test "spellings that can be seen to differ are different groups" with scenarios {
+  (first, second) = each(("kick 1", "kick 2"), ("kick\tin", "kickin"), ("Bob's", "Bob’s"))
+  with_server(() => {
+    report = get("{save_groups([first, second], -500)}/headroom.json")
+    expect report.int_at("buses.0.level") == -199
+    expect json.parse(report.body).at("lone_groups").decode<List<Text>>() == [first, second]
+  })
+}
