@@ -32,14 +32,22 @@ fn pair_level(first: Name, second: Name) -> Int? {
   top_level(bus([channel(0, first)], [bus([channel(0, second)])]))
 }
 
+// These two are written from NOTES.md, by code point.
+fn is_unseen(char: Char) -> Bool {
+  Int(char) is 0..=8 | 0xe..=0x1f | 0x7f..=0x84 | 0x86..=0x9f | 0xfff9..=0xfffc
+    or unicode.is_default_ignorable(char)
+}
+
+fn is_gap(char: Char) -> Bool { char.is_space() or Int(char) == 0x2800 }
+
 test "no blank, invisible character or change of case splits a group" {
   for code in 0..=0x10_ffff {
     char = Char.of(u32(code)) else continue
-    if char.is_space() {
+    if is_gap(char) {
       expect pair_level("a b", "{char}a{char}{char}b{char}") == 602
     }
 
-    if unicode.is_default_ignorable(char) {
+    if is_unseen(char) {
       expect pair_level("ab c", "{char} a{char}b {char} c") == 602
       expect pair_level("{char}", "{char}") == 602
     }
@@ -49,9 +57,19 @@ test "no blank, invisible character or change of case splits a group" {
   }
 }
 
+test "no other mark, sign or control character is ignored, or taken for a blank" {
+  (joined, parted) = (groups.key("ab"), groups.key("a b"))
+  for code in 0..=0x10_ffff {
+    char = Char.of(u32(code)) else continue
+    if unicode.category(char) is :other_letter | :private_use | :unassigned { continue }
+    key = groups.key("a{char}b")
+    expect (key == joined) == is_unseen(char) and (key == parted) == is_gap(char)
+  }
+}
+
 // Each item lists the ways to type one word.
 const spellings: List<List<Text>> = [
-  ["kick", "KICK", "KİCK", "Ki\u{ad}ck", "\u{feff}kick"],
+  ["kick", "KICK", "KİCK", "Ki\u{ad}ck", "\u{feff}kick", "kick\u{0}"],
   ["ışık", "Işık", "IŞIK", "IS\u{327}IK"],
   ["flügel", "FLÜGEL", "Flu\u{308}gel"],
   ["flugel", "Flugel\u{200b}"],
@@ -59,7 +77,7 @@ const spellings: List<List<Text>> = [
   ["11"],
 ]
 
-const gaps: List<Text> = [" ", "  ", "\t", "\u{a0}", "\u{3000}", " \u{200b} "]
+const gaps: List<Text> = [" ", "  ", "\t", "\u{a0}", "\u{3000}", " \u{200b} ", "\u{2800}"]
 
 fn typed(edit rng: random.Rng, words: [Int]) -> Name {
   var name = ""
