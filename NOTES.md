@@ -29,7 +29,8 @@ In a show with sets, rules 1 to 4 hold within each set, and a report of one set 
 - A bus that clips passes its whole level on, as if it hadn't been cut off.
 - A bus that no unmuted channel reaches is silent. It has no level or headroom: null in JSON, a dash on the page and an empty cell in the sheet.
 - A group stays correlated across buses. So two bands that each have a group named "kick" add as amplitudes where their buses meet.
-- A group's name is matched throughout the show, whatever its case, the spaces around it, the width of the gaps between its words, or any invisible characters. The Turkish ı and İ match i.
+- A group's name is matched throughout the show, whatever its case, the spaces around it, the width of the gaps between its words, or any ignored characters. The Turkish ı and İ match i, and the blank U+2800 counts as a space. The name is still kept and shown as typed.
+- The ignored characters are those that Unicode calls default ignorable, such as a zero-width space, every control character that isn't white space, and U+FFF9 to U+FFFC. They still count toward a name's 80 characters.
 - A group is lone if exactly one channel in the whole show has it, counting muted ones. Names match as they do for levels, and spellings aren't guessed at.
 - The JSON's `lone_groups` has each lone group's name as typed, in the order in which the page lists their channels. If there are any, the page names them just under the verdict, in neither the safe nor the clipping colors. Such a show is still saved, and its verdict, statuses and sheet take no notice.
 - Buses and channels may share names. The sheet tells buses apart by what they feed into, nearest first. If that's the same too, only their order does.

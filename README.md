@@ -30,6 +30,8 @@ In JSON, every level is in whole hundredths of a decibel, so -600 is -6.00 dB. A
 
 `fader`, `trim` and `clip_point` are 0 if you leave them out. Channels with the same `group` carry the same signal, and add as amplitudes wherever they meet. The rest add as power. A bus clips if its level, after its trim, reaches the clip point.
 
+A group's name is matched whatever its case, the width of its blanks, or any invisible or control characters in it. **Spellings that can be seen to differ are different groups,** such as "Bob's" with a straight apostrophe and "Bob’s" with a curly one.
+
 A misspelled group splits its channels apart, and their bus then reads too low. So the page warns of each group that has only one channel, and the JSON lists those as `lone_groups`. **A misspelling that two channels share goes unnoticed.**
 
 **Only buses are marked, each after its trim.** An overload in a channel, or ahead of a bus's trim, isn't reported.
@@ -129,7 +131,7 @@ It's only tested that each deeper bus is folded into the bus that it goes throug
 - A show is refused, with the field, if a set's name is repeated, or a change's name is repeated, unknown or shared.
 - By the page's own style sheet, a bus that will clip has a red row and a red verdict, with no green in either. A set that will clip is red in the same way. The tests work those colors out from the HTML and CSS, without a browser.
 - Each bus's level is right to the nearest hundredth. The table of decibels is checked at every entry, and levels are compared with that model, with up to 4,000 channels.
-- Group names match whatever their case, blanks or invisible characters. That's tried with each such character in Unicode, and on random spellings.
+- Group names match whatever their case, blanks or ignored characters, which NOTES.md lists. That's tried with each such character, and on random spellings. No other mark, sign or control character is ignored.
 - A number with a decimal point is refused by POST and PUT, with its field, wherever it is in a random show.
 - A PUT or DELETE with a query parameter, such as `?set=`, is refused with that field, and changes nothing. That's tried on random queries.
 - Saving, replacing or deleting a show is all or nothing, and once it's acknowledged it outlasts crashes, power failures and a full disk. A retry with the same `idempotency-key` header doesn't save a show twice.

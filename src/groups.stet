@@ -17,10 +17,22 @@ pub fn key(name: Str) -> Text {
   "#" + codec.base64(sha256.sha256(words))
 }
 
+// U+FFF9 to U+FFFC mark annotations and embedded objects in text that's pasted from a document.
+fn is_ignored(char: Char) -> Bool {
+  unicode.is_default_ignorable(char)
+    or (unicode.category(char) is :control and not char.is_space())
+    or char is '\u{fff9}'..='\u{fffc}'
+}
+
+// It looks like a space, though Unicode counts it as a symbol.
+const braille_blank: Char = '\u{2800}'
+
 fn visible(text: Str) -> Text {
   var kept = ""
   for char in text.chars {
-    if not unicode.is_default_ignorable(char) { kept.push_char(char) }
+    if not is_ignored(char) {
+      kept.push_char(if char == braille_blank { ' ' } else { char })
+    }
   }
 
   kept
