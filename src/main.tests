@@ -1504,8 +1504,14 @@ fn save_groups(groups: [Str], peak: Int) -> Text {
 }
 
 test "a character that can't be seen doesn't split a group, and is kept as typed" with scenarios {
-  (first, second) =
-    each(("kick", "kick\u{0}"), ("kick", "ki\u{7f}ck\u{fffc}"), ("kick in", "kick\u{2800}in"))
+  (first, second) = each(
+    ("kick", "kick\u{0}"),
+    ("kick", "ki\u{7f}ck\u{fffc}"),
+    ("kick in", "kick\u{2800}in"),
+    ("café", "cafe\u{200b}\u{301}"),
+    ("café", "cafe\u{1b}\u{34f}\u{301}"),
+    ("İ", "I\u{200b}\u{307}"),
+  )
 
   with_server(() => {
     path = save_groups([first, second], -500)
