@@ -38,6 +38,14 @@ fn visible(text: Str) -> Text {
   kept
 }
 
+// An ignored character makes no difference, wherever it stands in a name.
+pub proof fn ignored_characters_change_no_key(name: Text, longer: Text, at: Int, extra: Char) {
+  spec chars = name.char_list()
+  require is_ignored(extra), 0 <= at <= chars.size
+  require longer.char_list() == chars[..at] + [extra] + chars[at..]
+  claim key(longer) == key(name)
+}
+
 // This stands for `key` in claims. The `returns` only leaves out running out of memory.
 pub spec fn key_of(name: Text) -> Text {
   if not key(name) returns _ { return "" }

@@ -107,6 +107,27 @@ test "two names are lone groups exactly when their channels don't add as one gro
   expect groups.lone(as_typed) == if pair_level(names[0], names[1]) == 602 { [] } else { as_typed }
 }
 
+// These are blanks, and characters that combine, change places or fold when they stand together.
+const sensitive: Str = "eIiıİΣαé \t\u{2800}\u{301}\u{307}\u{323}\u{345}\u{1100}\u{1161}\u{11a8}"
+
+const unseen: Str =
+  "\u{0}\u{1b}\u{7f}\u{9f}\u{ad}\u{34f}\u{1160}\u{200b}\u{200d}\u{202e}\u{fe0f}\u{fffc}"
+
+fn one_of(edit rng: random.Rng, chars: Str) -> Char {
+  chars.char_list()[rng.below(chars.char_count())]
+}
+
+test "an ignored character never parts a name from its group, wherever it's added" (seed: u64) {
+  var rng = random.new(seed)
+  chars = List.filled_by(1 + rng.below(6), _ => one_of(edit rng, sensitive)) + ['x']
+  name = Text.from_chars(chars)
+  for at in 0..=chars.size {
+    longer = Text.from_chars(chars[..at] + [one_of(edit rng, unseen)] + chars[at..])
+    expect pair_level(name, longer) == 602
+    expect groups.lone([name, "other", longer]) == ["other"]
+  }
+}
+
 test "a bus with nothing unmuted is silent, whatever its trim" {
   silent = bus([Channel { ..channel(0, "kick"), muted: true }], [bus([])], trim: 20_000)
   expect top_level(silent) is none
