@@ -18,6 +18,7 @@
 12. Folding changes no number: each trim, level and headroom in a short table is the one that the full table gives that bus.
 13. A request that names one set never deletes or replaces my show.
 14. A sheet of one set always says that it's of that set only.
+15. Adding an ignored character anywhere in a group's name never changes a level, or which groups are lone.
 
 In a show with sets, rules 1 to 4 hold within each set, and a report of one set answers for that set alone.
 

@@ -99,8 +99,9 @@ In a show with sets, these hold within each set. The whole show's table can take
 - Apart from its own trim, a bus is never quieter than an unmuted channel or a bus that feeds it.
 - Adding, removing or changing a muted channel changes no bus's level.
 - Reordering a bus's inputs changes neither its level nor that of any bus above it.
+- Adding an ignored character anywhere in a group's name leaves it the same group, both for levels and for the warning of lone groups.
 
-Which spellings count as the same group is only tested, both for levels and for the warning of lone groups.
+Which characters are ignored, and which other spellings count as the same group, is only tested.
 
 ### Reports
 

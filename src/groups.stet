@@ -9,12 +9,8 @@ pub fn key(name: Str) -> Text {
   // An empty key would mean that the channel has no group.
   claim not result.is_empty()
 
-  // In Turkish, I is the capital of ı, and İ is that of i. So all four have to match.
-  folded = unicode.name_key(name).replace("ı", "i").replace("i\u{307}", "i")
-  words = unicode.words(visible(folded)).join(" ")
-
-  // The words can take 960 bytes, and each bus in each set copies and compares its channels' keys.
-  "#" + codec.base64(sha256.sha256(words))
+  // These go first, since one of them would keep a letter from joining its accent.
+  key_of_visible(name.char_list().filter(char => not is_ignored(char)))
 }
 
 // U+FFF9 to U+FFFC mark annotations and embedded objects in text that's pasted from a document.
@@ -24,25 +20,27 @@ fn is_ignored(char: Char) -> Bool {
     or char is '\u{fff9}'..='\u{fffc}'
 }
 
-// It looks like a space, though Unicode counts it as a symbol.
-const braille_blank: Char = '\u{2800}'
+fn key_of_visible(chars: [Char]) -> Text {
+  claim not result.is_empty()
 
-fn visible(text: Str) -> Text {
-  var kept = ""
-  for char in text.chars {
-    if not is_ignored(char) {
-      kept.push_char(if char == braille_blank { ' ' } else { char })
-    }
-  }
+  // Braille's blank looks like a space, though Unicode counts it as a symbol.
+  spaced = Text.from_chars(chars).replace("\u{2800}", " ")
 
-  kept
+  // In Turkish, I is the capital of ı, and İ is that of i. So all four have to match.
+  folded = unicode.name_key(spaced).replace("ı", "i").replace("i\u{307}", "i")
+  words = unicode.words(folded).join(" ")
+
+  // The words can take 960 bytes, and each bus in each set copies and compares its channels' keys.
+  "#" + codec.base64(sha256.sha256(words))
 }
 
 // An ignored character makes no difference, wherever it stands in a name.
 pub proof fn ignored_characters_change_no_key(name: Text, longer: Text, at: Int, extra: Char) {
   spec chars = name.char_list()
+
   require is_ignored(extra), 0 <= at <= chars.size
   require longer.char_list() == chars[..at] + [extra] + chars[at..]
+
   claim key(longer) == key(name)
 }
 
