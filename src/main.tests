@@ -8,6 +8,7 @@ import system { FakeDisk, FakeEnv }
 import tasks
 import server/fakes { FakeSignal }
 import server/scenarios { Reply, anonymous, power_loss, set_disk_fault, start }
+import ./layout
 import ./model
 import ./rig { Show }
 import ./styles { Block, Look }
@@ -1531,5 +1532,33 @@ test "spellings that can be seen to differ are different groups" with scenarios 
     report = get("{save_groups([first, second], -500)}/headroom.json")
     expect report.int_at("buses.0.level") == -199
     expect json.parse(report.body).at("lone_groups").decode<List<Text>>() == [first, second]
+  })
+}
+
+// The first name is Hebrew, so from left to right its last letter comes first.
+test "a set's name doesn't scramble its headroom, and still leads to its page" with scenarios {
+  (name, peak, line) = each(
+    ("\u{5e8}\u{5d5}\u{5e7}", 102, "\u{5e7}\u{5d5}\u{5e8}: -1.02 dB of headroom, CLIPS"),
+    ("Rock\u{202e}", -1_205, "Rock: 12.05 dB of headroom, OK"),
+    ("Rock\u{2069}\u{202e}", -1_205, "Rock: 12.05 dB of headroom, OK"),
+  )
+
+  with_server(() => {
+    master = "\{\"name\":\"Master\",\"channels\":[\{\"name\":\"Vocal\",\"peak\":{peak}}]}"
+    page = get("{save(with_sets([json.object().put("name", name).finish()], master))}/headroom")
+    expect layout.lines_of(page.body)[4] == line
+
+    own = get(links_of(page)[1])
+    expect own.status() == 200 and own.contains("The whole show")
+    expect layout.lines_of(own.body).has(line)
+  })
+}
+
+test "a bus's name doesn't reverse the rest of the verdict" with scenarios {
+  with_server(() => {
+    buses = `[{"name":"Drums\u202e","channels":[{"name":"Kick","peak":100}]},`
+      + `{"name":"Keys","channels":[{"name":"Synth","peak":100}]}]`
+    page = get("{save(gig("", `,"trim":-2000,"buses":` + buses))}/headroom")
+    expect layout.lines_of(page.body)[3] == "2 buses will clip: Drums, Keys."
   })
 }
