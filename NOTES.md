@@ -34,6 +34,7 @@ In a show with sets, rules 1 to 4 hold within each set, and a report of one set 
 - The ignored characters are those that Unicode calls default ignorable, such as a zero-width space, every control character that isn't white space, and U+FFF9 to U+FFFC. They still count toward a name's 80 characters.
 - A group is lone if exactly one channel in the whole show has it, counting muted ones. Names match as they do for levels, and spellings aren't guessed at.
 - The JSON's `lone_groups` has each lone group's name as typed, in the order in which the page lists their channels. If there are any, the page names them just under the verdict, in neither the safe nor the clipping colors. Such a show is still saved, and its verdict, statuses and sheet take no notice.
+- On a page, and in its title, each name reads in the direction of its first letter, and moves nothing around it, not even a folded line's "(+4)". The page leaves out a name's U+202A to U+202E and U+2066 to U+2069, which only steer direction, and shows a tab or a paragraph separator in it as a space. The sheet and the JSON don't.
 - Buses and channels may share names. The sheet tells buses apart by what they feed into, nearest first. If that's the same too, only their order does.
 - A peak, a fader, a trim or a clip point is from -200.00 to 200.00 dB. A name isn't blank, and has at most 80 characters.
 - A peak, a fader, a trim or a clip point that's written with a decimal point, even `0.0`, gets 400 with its field, and nothing is saved or replaced. A name may hold points and digits.

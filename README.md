@@ -131,6 +131,7 @@ It's only tested that each deeper bus is folded into the bus that it goes throug
 - A short page's links keep its depth, apart from "All buses" and "All shows". A bad depth is refused, with the field, and the JSON ignores it.
 - A show is refused, with the field, if a set's name is repeated, or a change's name is repeated, unknown or shared.
 - By the page's own style sheet, a bus that will clip has a red row and a red verdict, with no green in either. A set that will clip is red in the same way. The tests work those colors out from the HTML and CSS, without a browser.
+- A name in Hebrew or Arabic, or with characters that steer direction, reads as it does alone and moves nothing else on a page. That's tried on random names of every kind. The tests work out the layout by Unicode's rules, without a browser.
 - Each bus's level is right to the nearest hundredth. The table of decibels is checked at every entry, and levels are compared with that model, with up to 4,000 channels.
 - Group names match whatever their case, blanks or ignored characters, which NOTES.md lists. That's tried with each such character, and on random spellings. No other mark, sign or control character is ignored.
 - A number with a decimal point is refused by POST and PUT, with its field, wherever it is in a random show.

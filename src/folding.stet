@@ -95,10 +95,15 @@ fn line_for(covered: [Row], sets: [BandSet]) -> Row {
   clips = covered.any(row => row.reading.status is :clips)
   Row {
     ..listed,
-    name: "{listed.name} (+{covered.size - 1})",
+    folded: covered.size - 1,
     reading: if clips { Reading { ..listed.reading, status: :clips } } else { listed.reading },
     clips_in: sets
       .filter(set => covered.any(row => row.clips_in.has(set.name)))
       .map(set => set.name),
   }
+}
+
+// Returns what follows the bus's name in its line, as in "Drums (+4)".
+pub fn suffix(line: Row) -> Text {
+  if line.folded == 0 { "" } else { " (+{line.folded})" }
 }

@@ -1,9 +1,10 @@
-// The HTML of the list of shows, and of each show's bus tree.
+// The HTML of the list of shows, and of each show's bus tree. Every name goes through `names`.
 import markup
 import ./decibels
 import ./folding { Depth }
 import ./headroom { Row, SetReading, Verdict }
 import ./levels
+import ./names
 import ./rig { Channel, Show }
 import ./shows { Listing }
 
@@ -31,7 +32,7 @@ fn only_if(is_wanted: Bool, piece: Html) -> Html {
 pub fn of_listing(listing: Listing) -> Html {
   var items = List<Html>()
   for show in listing.shows {
-    items.push("<li><a href='/shows/{show.id}/headroom'>{show.name}</a></li>")
+    items.push("<li><a href='/shows/{show.id}/headroom'>{names.as_html(show.name)}</a></li>")
   }
 
   note: Html = match listing.next {
@@ -49,7 +50,7 @@ pub fn of_show(id: Str, show: Show, chosen: Text?, depth: Depth?) -> Html {
   claim terminates
   claim before verdict_line(verdict) { headroom.is_verdict_of(verdict, show) }
   claim verdict_line called
-  claim before lone_groups_line(names) { headroom.are_lone_groups_of(names, show) }
+  claim before lone_groups_line(groups) { headroom.are_lone_groups_of(groups, show) }
   claim lone_groups_line called
   claim before set_list(_, readings, _) { headroom.are_set_readings_of(readings, show) }
 
@@ -64,7 +65,7 @@ pub fn of_show(id: Str, show: Show, chosen: Text?, depth: Depth?) -> Html {
     }
   }
 
-  title = if chosen is some(name) { "{show.name}: {name}" } else { "{show.name}" }
+  subject: List<Text> = if chosen is some(name) { [show.name, name] } else { [show.name] }
   path = "/shows/{id}/headroom"
   way_back =
     only_if(chosen is not none, " · <a href='{address(path, none, depth)}'>The whole show</a>")
@@ -72,7 +73,7 @@ pub fn of_show(id: Str, show: Show, chosen: Text?, depth: Depth?) -> Html {
   set_headings = only_if(has_sets, "<th>Set</th><th>Clips in</th>")
   body: Html = """
     <a href="/">All shows</a>{way_back}{all_buses}
-    <h1>{title}</h1>
+    <h1>{names.join(subject, ": ")}</h1>
     {verdict_line(verdict)}
     {lone_groups_line(headroom.lone_groups(show))}{only_if(has_sets, set_list(path, found.sets, depth))}
     <p>Levels are in dB, after each fader or trim. The clip point is {decibels.text(show.clip_point)} dB.
@@ -82,7 +83,7 @@ pub fn of_show(id: Str, show: Show, chosen: Text?, depth: Depth?) -> Html {
     <tbody>{lines}</tbody>
     </table></div>
     """
-  document(title, body, has_sets)
+  document(subject.map(name => names.for_title(name)).join(": "), body, has_sets)
 }
 
 fn address(path: Str, set: Text?, depth: Depth?) -> Text {
@@ -94,9 +95,9 @@ fn address(path: Str, set: Text?, depth: Depth?) -> Text {
 
 fn verdict_line(verdict: Verdict) -> Html {
   match verdict {
-    :clips(names) => {
-      count = names.size.with_noun("bus", "buses")
-      "<p class='verdict clips'>{count} will clip: {names.join(", ")}.</p>"
+    :clips(buses) => {
+      count = buses.size.with_noun("bus", "buses")
+      "<p class='verdict clips'>{count} will clip: {names.join(buses, ", ")}.</p>"
     }
     :safe(least) =>
       "<p class='verdict'>No bus clips. The least headroom is {decibels.text(least)} dB.</p>"
@@ -104,17 +105,17 @@ fn verdict_line(verdict: Verdict) -> Html {
   }
 }
 
-fn lone_groups_line(names: [Text]) -> Html {
-  if names.is_empty() { return "" }
-  count = names.size.with_noun("group has", "groups have")
-  "<p class='warning'>{count} only one channel: {names.join(", ")}. Check the spelling.</p>"
+fn lone_groups_line(groups: [Text]) -> Html {
+  if groups.is_empty() { return "" }
+  count = groups.size.with_noun("group has", "groups have")
+  "<p class='warning'>{count} only one channel: {names.join(groups, ", ")}. Check the spelling.</p>"
 }
 
 fn set_list(path: Str, sets: [SetReading], depth: Depth?) -> Html {
   var items = List<Html>()
   for set in sets {
     least = if set.headroom is some(left) { "{decibels.text(left)} dB of headroom, " } else { "" }
-    link: Html = "<a href='{address(path, set.name, depth)}'>{set.name}</a>"
+    link: Html = "<a href='{address(path, set.name, depth)}'>{names.as_html(set.name)}</a>"
     reading: Html = "<span>: {least}</span><span class='status'>{set.status.label}</span>"
     items.push("<li class='set {set.status.name}'>{link}{reading}</li>")
   }
@@ -124,21 +125,24 @@ fn set_list(path: Str, sets: [SetReading], depth: Depth?) -> Html {
 
 fn bus_line(row: Row, has_sets: Bool) -> Html {
   reading = row.reading
-  set_cells = only_if(has_sets, "<td>{row.set else ""}</td><td>{row.clips_in.join(", ")}</td>")
+  (worst, clips_in) = (names.as_html(row.set else ""), names.join(row.clips_in, ", "))
+  set_cells = only_if(has_sets, "<td>{worst}</td><td>{clips_in}</td>")
   """
-    <tr class="bus {reading.status.name}"><th scope="row">{indent(row.above.size)}{row.name}</th>
+    <tr class="bus {reading.status.name}"><th scope="row">{indent(row.above.size)}{names.as_html(row.name)}{folding.suffix(row)}</th>
     <td></td><td>{decibels.text(row.trim)}</td><td>{number(reading.level)}</td><td>{number(reading.headroom)}</td><td>{reading.status.label}</td>{set_cells}</tr>
     """
 }
 
 fn channel_line(channel: Channel, depth: Int, has_sets: Bool) -> Html {
   set_cells = only_if(has_sets, "<td></td><td></td>")
-  var notes = List<Text>()
-  if channel.muted { notes.push("Muted") }
-  if channel.group is some(group) { notes.push("Group: {group}") }
+  notes: Html = match channel.group {
+    some(group) => "{only_if(channel.muted, "Muted. ")}Group: {names.as_html(group)}"
+    none => only_if(channel.muted, "Muted")
+  }
+
   """
-    <tr class="channel"><th scope="row">{indent(depth)}{channel.name}</th>
-    <td>{decibels.text(channel.peak)}</td><td>{decibels.text(channel.fader)}</td><td>{number(levels.of_channel(channel))}</td><td></td><td>{notes.join(". ")}</td>{set_cells}</tr>
+    <tr class="channel"><th scope="row">{indent(depth)}{names.as_html(channel.name)}</th>
+    <td>{decibels.text(channel.peak)}</td><td>{decibels.text(channel.fader)}</td><td>{number(levels.of_channel(channel))}</td><td></td><td>{notes}</td>{set_cells}</tr>
     """
 }
 

@@ -44,7 +44,7 @@ pub fn of_show(show: Show, chosen: Text?, depth: Depth?) -> csv.Writer {
   sheet.write_row(headings[..width])
   for row in folding.fold(headroom.table_of(show).rows, depth, show.sets) {
     cells: List<Text> = [
-      row.name,
+      row.name + folding.suffix(row),
       row.above.reversed().join(" > "),
       decibels.text(row.trim),
       number_cell(row.reading.level),

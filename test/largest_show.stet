@@ -63,7 +63,8 @@ fn check_most_lone_groups(api: web.Client) {
   id = api.post_json<Saved>("/shows", json.encode_deep(show)).id
   check(api.get_json<Report>("/shows/{id}/headroom.json").lone_groups == names, "the lone groups")
 
-  warning = "4,000 groups have only one channel: {names.join(", ")}. Check the spelling."
+  listed = names.map(name => "<bdi>{name}</bdi>").join(", ")
+  warning = "4,000 groups have only one channel: {listed}. Check the spelling."
   check(api.get("/shows/{id}/headroom").body.contains(warning), "the warning of lone groups")
 }
 
