@@ -1,7 +1,7 @@
 # Notes
 
 ## Open questions
-- **What should a short table's line say if a bus that's folded into it clips, and the listed bus doesn't?** The ticket for `?depth=` has the line stand for them all, but keep its status and color from the full table. That would show a bus that clips as a green "OK", against rules 5 and 11. So for now the line is red and says "CLIPS", beside its own headroom, which is then positive. Its "Clips in" has their sets too. The other safe way is to leave such a bus unfolded, which makes the table longer.
+- **Should the sheet keep a name from moving the text around it, as the pages do?** For now its cells have names just as they were typed. So a spreadsheet may show a Hebrew bus's "(+4)" on the wrong side, or run " only)" backwards after a set's name that ends in U+202E. Numbers and statuses have cells of their own, so they can't be moved. The cure would put invisible characters in the cells.
 
 ## Rules that must always hold
 1. Two equal copies of a signal rise by 6.02 dB, and two equal independent channels by 3.01 dB.
@@ -30,7 +30,7 @@ In a show with sets, rules 1 to 4 hold within each set, and a report of one set 
 - A bus that clips passes its whole level on, as if it hadn't been cut off.
 - A bus that no unmuted channel reaches is silent. It has no level or headroom: null in JSON, a dash on the page and an empty cell in the sheet.
 - A group stays correlated across buses. So two bands that each have a group named "kick" add as amplitudes where their buses meet.
-- A group's name is matched throughout the show, whatever its case, the spaces around it, the width of the gaps between its words, or any ignored characters. The Turkish ı and İ match i, and the blank U+2800 counts as a space. The name is still kept and shown as typed.
+- A group's name is matched throughout the show, whatever its case, the spaces around it, the width of the gaps between its words, or any ignored characters. The Turkish ı and İ match i, and the blank U+2800 counts as a space. The name is still kept as typed.
 - The ignored characters are those that Unicode calls default ignorable, such as a zero-width space, every control character that isn't white space, and U+FFF9 to U+FFFC. They still count toward a name's 80 characters.
 - A group is lone if exactly one channel in the whole show has it, counting muted ones. Names match as they do for levels, and spellings aren't guessed at.
 - The JSON's `lone_groups` has each lone group's name as typed, in the order in which the page lists their channels. If there are any, the page names them just under the verdict, in neither the safe nor the clipping colors. Such a show is still saved, and its verdict, statuses and sheet take no notice.
@@ -55,11 +55,11 @@ In a show with sets, rules 1 to 4 hold within each set, and a report of one set 
 - Only a show with sets has the last two columns "Set" and "Clips in", on its sheet and its page. The sheet guards set names against formulas, as it does bus names.
 - The page lists the sets above the table, after the verdict and any warning. Each has its headroom and status, is colored as a bus is, and links to its own page.
 - `?set=NAME` on any report answers as if the show had that set alone, except that the page and the sheet say which set it is. That page names the set in its heading, links back to the whole show, and downloads that set's sheet. An unknown or empty name gets 404.
-- With `?set=Jazz`, the sheet of the show Gig is named "Gig - Jazz headroom.csv", and its first heading is "Bus (Jazz only)". That goes for any depth, and for a show's only set. In a file's name, a slash or a control character becomes `_`.
+- With `?set=Jazz`, the sheet of the show Gig is named "Gig - Jazz headroom.csv", and its first heading is "Bus (Jazz only)". That goes for any depth, and for a show's only set. In a file's name, a slash, a control character or one that steers direction becomes `_`.
 
 ### Short tables
 - `?depth=N` on the page or the sheet lists the buses down to depth N, where the master is at 1. Each deeper bus is folded into the listed bus that it goes through, and the page leaves out its channels. The JSON ignores `depth`, even a bad one.
 - N is a whole number from 1 to 16. Anything else, even an empty one, gets 400 with the field `depth`.
-- A bus's name is followed by the number of buses that are folded into it, at any depth, as in "Drums (+4)". The line stands for them all, so it's red and says "CLIPS" if any of them clips, and "Clips in" has each set in which any does, in the show's order. The rest, including "Set", is the listed bus's own.
+- A bus's name is followed by the number of buses that are folded into it, at any depth, as in "Drums (+4)". The line stands for them all, so it's red and says "CLIPS" if any of them clips, and "Clips in" has each set in which any does, in the show's order. The rest, including its numbers and "Set", is the listed bus's own.
 - The verdict, the warning of lone groups and the list of sets cover every bus, folded or not.
 - On a page with `depth`, even one that folds nothing, the download link and the links to each set and to the whole show keep the depth. "All buses" leads to the same page without it, and keeps the set.
