@@ -1,8 +1,5 @@
 # Notes
 
-## Open questions
-- **Should the sheet keep a name from moving the text around it, as the pages do?** For now its cells have names just as they were typed. So a spreadsheet may show a Hebrew bus's "(+4)" on the wrong side, or run " only)" backwards after a set's name that ends in U+202E. Numbers and statuses have cells of their own, so they can't be moved. The cure would put invisible characters in the cells.
-
 ## Rules that must always hold
 1. Two equal copies of a signal rise by 6.02 dB, and two equal independent channels by 3.01 dB.
 2. A bus is never quieter than its loudest unmuted input, after the bus's trim.

@@ -36,6 +36,8 @@ A misspelled group splits its channels apart, and their bus then reads too low. 
 
 **Only buses are marked, each after its trim.** An overload in a channel, or ahead of a bus's trim, isn't reported.
 
+The sheet and the JSON have names just as you typed them, and don't guard against a name's direction as the pages do. So a spreadsheet may show a Hebrew bus's "(+4)" on the wrong side, or run " only)" backwards after a set's name that ends in U+202E. Numbers and statuses have cells of their own, so they can't be moved.
+
 ## Sets
 
 If bands take turns on one rig, give the show a set for each, up to 30. A set lists its changes to the rig: any of a channel's `peak`, `fader` and `muted`, and a bus's `trim`. Whatever it leaves out is as on the rig, and nothing carries over from another set.
