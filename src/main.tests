@@ -1,44 +1,23 @@
 // These tests run the real server on a simulated network, disk and clock.
-import csv
 import fake_net
-import html
 import json
 import random
 import system { FakeDisk, FakeEnv }
 import tasks
 import server/fakes { FakeSignal }
 import server/scenarios { Reply, anonymous, power_loss, set_disk_fault, start }
+import ./client { all_reports, expect_field_refused, get, holds, post, save }
 import ./layout
 import ./model
+import ./readers {
+  block_with, clipping_banner, file_name, is_all_red, link_named, links_of, page_rows, safe_banner,
+  set_items, sheet_cells, sheet_rows, worst_cases,
+}
 import ./rig { Show }
-import ./styles { Block, Look }
+import ./samples { arena, club, duo, festival, gig_rig, house, interval, jazz, rock, two_bands }
+import ./styles { Look }
 
-fn with_server(scenario: fn()) { scenarios.run(main, scenario) }
-
-const festival = """
-  \{"name": "Main stage", "master": \{
-    "name": "Master", "trim": -300,
-    "channels": [\{"name": "Vocal", "peak": -600}, \{"name": "Spare", "peak": 0, "muted": true}],
-    "buses": [
-      \{"name": "Drums", "channels": [
-        \{"name": "Kick in", "peak": -300, "fader": -200, "group": "kick"},
-        \{"name": "Kick out", "peak": -500, "group": "kick"}]},
-      \{"name": "Talkback"}]}}
-  """
-
-// Its clip point is 18 dB. Kit clips three below the master, and Toms would if that were 0 dB.
-const arena = """
-  \{"name": "Arena", "clip_point": 1800, "master": \{
-    "name": "Master", "trim": -1000,
-    "buses": [
-      \{"name": "Band", "buses": [
-        \{"name": "Drums", "trim": -600, "buses": [
-          \{"name": "Kit", "channels": [\{"name": "Kick", "peak": 2000}]},
-          \{"name": "Toms", "channels": [\{"name": "Rack", "peak": 1000}]}]}]},
-      \{"name": "Choir", "channels": [\{"name": "Altos", "peak": 1800}]}]}}
-  """
-
-fn post(show: Str) -> Reply { anonymous().post("/shows", show) }
+pub fn with_server(scenario: fn()) { scenarios.run(main, scenario) }
 
 // Posts a show whose master has just this channel.
 fn post_channel(channel: Str) -> Reply {
@@ -110,17 +89,6 @@ test "a show of over 2 MB is refused" with scenarios {
   })
 }
 
-const club = `{"name":"Club","clip_point":1800,"master":{"name":"Mix"}}`
-
-fn get(path: Str) -> Reply { anonymous().get(path) }
-
-// Saves a show, and returns its path.
-fn save(show: Str) -> Text { "/shows/{post(show).text_at("id")}" }
-
-fn holds(path: Str, show: Str) -> Bool {
-  json.decode<Show>(get(path).body) == json.decode<Show>(show)
-}
-
 test "a show can be fetched, replaced and deleted, and each outlasts a power failure"
     with scenarios {
   with_server(() => {
@@ -161,10 +129,6 @@ test "a replacement that's refused leaves the show as it was" with scenarios {
 // Returns the show "Gig", whose master has these channels, and then any other fields in `more`.
 fn gig(channels: Str, more: Str = "") -> Text {
   `{"name":"Gig","master":{"name":"Master","channels":[` + channels + "]" + more + "}}"
-}
-
-fn expect_field_refused(reply: Reply, field: Str) {
-  expect reply.status() == 400 and reply.text_at("field") == field
 }
 
 test "a fader with a decimal point is refused, and isn't taken for hundredths" with scenarios {
@@ -385,10 +349,6 @@ test "the report has each bus's level and headroom, and follows a change to the 
   })
 }
 
-fn sheet_rows(download: Reply) -> List<Text> {
-  csv.rows(download.body.trim_prefix("\u{feff}"), ',').map(cells => cells.join("|"))
-}
-
 test "the sheet has a row for each bus, in decibels" with scenarios {
   with_server(() => {
     download = get("{save(festival)}/headroom.csv")
@@ -411,19 +371,6 @@ test "a name can't run as a formula in the sheet, or add a header to the downloa
     download = get("{path}/headroom.csv")
     expect download.status() == 200 and not download.contains("\nx-odd")
     expect sheet_rows(download)[1].starts_with("'=1+1|")
-  })
-}
-
-// Returns the text of each cell in each row of the page's table.
-fn page_rows(page: Reply) -> List<Text> {
-  table_body = page.body.cut_text("<tbody>").1 else panic("the page has no table")
-  rows = table_body.replace("<span class='step'></span>", "..").split_text("</tr>").list()
-  rows[..rows.size - 1].map(row => {
-    row.replace("<td>", "|")
-      .split('<')
-      .map(part => (part.cut('>').1 else "").trim())
-      .join("")
-      .replace("\n", "")
   })
 }
 
@@ -455,20 +402,6 @@ test "the page says so if nothing clips" with scenarios {
     roomy = save(festival.replace(`"master"`, `"clip_point": 1800, "master"`))
     expect get("{roomy}/headroom").contains("No bus clips. The least headroom is 16.98 dB.")
   })
-}
-
-const safe_banner = Look { background: :green, border: :green }
-const clipping_banner = Look { background: :red, border: :red }
-
-fn is_all_red(row: Block) -> Bool {
-  row.looks.all(look => look.text == :red and look.background == :red) and not row.shows(:green)
-}
-
-// Returns the one paragraph or row that has this text, with a bar between its cells.
-fn block_with(page: Reply, text: Str) -> Block {
-  found = styles.blocks_of(page.body).filter(block => block.text == text)
-  expect found.size == 1
-  found[0]
 }
 
 test "the page's styles make a bus that clips and its verdict red, and safe ones green"
@@ -767,40 +700,12 @@ test "a show is still on the disk after the server is stopped"
     .contains("1 bus will clip: Drums.")
 }
 
-const gig_rig = """
-  \{"name": "Master", "trim": -300,
-   "channels": [\{"name": "Vocal", "peak": -600}],
-   "buses": [
-     \{"name": "Drums", "channels": [
-       \{"name": "Kick in", "peak": -300, "fader": -200, "group": "kick"},
-       \{"name": "Kick out", "peak": -500, "group": "kick"}]},
-     \{"name": "Keys", "channels": [\{"name": "Synth", "peak": -400, "muted": true}]}]}
-  """
-
-const duo = """
-  \{"name": "Duo", "channels": [
-    \{"name": "Vocal", "peak": 200}, \{"name": "Synth", "muted": false},
-    \{"name": "Kick in", "muted": true}, \{"name": "Kick out", "muted": true}]}
-  """
-
-const house = `{"name": "House"}`
-const rock = `{"name": "Rock", "channels": [{"name": "Kick in", "peak": -100}]}`
-const jazz = `{"name": "Jazz", "buses": [{"name": "Drums", "trim": -600}]}`
-
 fn with_sets(sets: [Str], master: Str = gig_rig) -> Text {
   "\{\"name\":\"Gig\",\"master\":{master},\"sets\":[{sets.join(",")}]}"
 }
 
 // Returns the set "Band", whose field `kind` has these changes.
 fn changing(kind: Str, changes: Str) -> Text { "\{\"name\":\"Band\",\"{kind}\":[{changes}]}" }
-
-fn all_reports(path: Str, query: Str = "") -> List<Text> {
-  ["", ".csv", ".json"].map(kind => {
-    reply = get("{path}/headroom{kind}{query}")
-    expect reply.status() == 200
-    reply.body
-  })
-}
 
 test "a fetched show has its sets, and means the same when it's sent back" with scenarios {
   with_server(() => {
@@ -905,13 +810,6 @@ test "a show has at most 30 sets" with scenarios {
   })
 }
 
-// Returns the level, the status, the worst set and the clipping sets of each bus in the JSON.
-fn worst_cases(report: Reply) -> List<Text> {
-  json.parse(report.body).at("buses").items().map(bus => {
-    ["name", "level", "status", "set", "clips_in"].map(field => "{bus.at(field).json()}").join(" ")
-  })
-}
-
 test "the JSON gives each bus its worst set, and each set its least headroom" with scenarios {
   with_server(() => {
     report = get("{save(with_sets([duo, house, rock]))}/headroom.json")
@@ -942,12 +840,6 @@ test "the first set wins a tie, and the bare rig doesn't count" with scenarios {
     expect get("{path}/headroom").contains("No bus clips. The least headroom is 4.98 dB.")
   })
 }
-
-const interval = """
-  \{"name": "Break", "channels": [
-    \{"name": "Vocal", "muted": true},
-    \{"name": "Kick in", "muted": true}, \{"name": "Kick out", "muted": true}]}
-  """
 
 test "a set may silence every bus, and the bare rig counts again once the sets are gone"
     with scenarios {
@@ -988,10 +880,6 @@ test "a set's name is guarded in the sheet, as a bus's is" with scenarios {
     expect sheet_rows(get("{save(show)}/headroom.csv"))[2]
       == "'{name}|Master|0.00|2.08|0.00|-2.08|CLIPS|'{name}|'{name}"
   })
-}
-
-fn set_items(page: Reply) -> List<Block> {
-  styles.blocks_of(page.body).filter(block => block.classes.has("set"))
 }
 
 test "the page lists the sets, and shows each bus with its worst set's channels" with scenarios {
@@ -1062,22 +950,6 @@ test "with sets, the reports say what the model does of every bus and set" (seed
     expect_sheet_as_modeled(get("{path}/headroom.csv"), show, lines)
     expect_json_as_modeled(get("{path}/headroom.json"), show, lines)
   })
-}
-
-// Lists where each of the page's links leads, in order.
-fn links_of(page: Reply) -> List<Text> {
-  var found = List<Text>()
-  for token in html.tokens(page.body) {
-    if token is :start(tag) and tag.get("href") is some(address) { found.push(address) }
-  }
-
-  found
-}
-
-// Returns where the page's one link with this text leads.
-fn link_named(page: Reply, text: Str) -> Text {
-  expect page.body.count(">{text}</a>") == 1
-  links_of(page)[page.body.cut_text(">{text}</a>").0.count("<a href") - 1]
 }
 
 test "one set has reports of its own, and its page leads to its sheet and the whole show"
@@ -1346,13 +1218,6 @@ test "a short page and sheet say what the model does, at any depth" (seed: u64) 
   })
 }
 
-// The vocal is safe in Jazz, and clips by 2 dB in Rock.
-const two_bands = """
-  \{"name": "Gig",
-   "master": \{"name": "Master", "channels": [\{"name": "Vocal", "peak": -500}]},
-   "sets": [\{"name": "Jazz"}, \{"name": "Rock", "channels": [\{"name": "Vocal", "peak": 200}]}]}
-  """
-
 test "a request that names one set doesn't delete or replace the show" with scenarios {
   with_server(() => {
     path = save(two_bands)
@@ -1427,17 +1292,6 @@ test "a parameter needs no name to be refused, but a bare ? isn't one" with scen
     expect anonymous().put("{path}?", club).status() == 204 and holds(path, club)
     expect anonymous().delete("{path}?&").status() == 204
   })
-}
-
-fn sheet_cells(download: Reply) -> List<List<Text>> {
-  csv.rows(download.body.trim_prefix("\u{feff}"), ',')
-}
-
-// Returns the name that a browser saves the download as.
-fn file_name(download: Reply) -> Text {
-  disposition = download.header("content-disposition")
-  encoded = disposition.cut_text("filename*=UTF-8''").1 else return disposition.split('"').list()[1]
-  encoded.percent_decode() else panic("the file's name is badly encoded")
 }
 
 test "one set's sheet says so in its first heading and its file name" with scenarios {

@@ -1,0 +1,59 @@
+// The shows and sets that the tests of several subjects share, as JSON.
+
+pub const club = `{"name":"Club","clip_point":1800,"master":{"name":"Mix"}}`
+
+pub const festival = """
+  \{"name": "Main stage", "master": \{
+    "name": "Master", "trim": -300,
+    "channels": [\{"name": "Vocal", "peak": -600}, \{"name": "Spare", "peak": 0, "muted": true}],
+    "buses": [
+      \{"name": "Drums", "channels": [
+        \{"name": "Kick in", "peak": -300, "fader": -200, "group": "kick"},
+        \{"name": "Kick out", "peak": -500, "group": "kick"}]},
+      \{"name": "Talkback"}]}}
+  """
+
+// Its clip point is 18 dB. Kit clips three below the master, and Toms would if that were 0 dB.
+pub const arena = """
+  \{"name": "Arena", "clip_point": 1800, "master": \{
+    "name": "Master", "trim": -1000,
+    "buses": [
+      \{"name": "Band", "buses": [
+        \{"name": "Drums", "trim": -600, "buses": [
+          \{"name": "Kit", "channels": [\{"name": "Kick", "peak": 2000}]},
+          \{"name": "Toms", "channels": [\{"name": "Rack", "peak": 1000}]}]}]},
+      \{"name": "Choir", "channels": [\{"name": "Altos", "peak": 1800}]}]}}
+  """
+
+// The vocal is safe in Jazz, and clips by 2 dB in Rock.
+pub const two_bands = """
+  \{"name": "Gig",
+   "master": \{"name": "Master", "channels": [\{"name": "Vocal", "peak": -500}]},
+   "sets": [\{"name": "Jazz"}, \{"name": "Rock", "channels": [\{"name": "Vocal", "peak": 200}]}]}
+  """
+
+pub const gig_rig = """
+  \{"name": "Master", "trim": -300,
+   "channels": [\{"name": "Vocal", "peak": -600}],
+   "buses": [
+     \{"name": "Drums", "channels": [
+       \{"name": "Kick in", "peak": -300, "fader": -200, "group": "kick"},
+       \{"name": "Kick out", "peak": -500, "group": "kick"}]},
+     \{"name": "Keys", "channels": [\{"name": "Synth", "peak": -400, "muted": true}]}]}
+  """
+
+pub const house = `{"name": "House"}`
+pub const rock = `{"name": "Rock", "channels": [{"name": "Kick in", "peak": -100}]}`
+pub const jazz = `{"name": "Jazz", "buses": [{"name": "Drums", "trim": -600}]}`
+
+pub const duo = """
+  \{"name": "Duo", "channels": [
+    \{"name": "Vocal", "peak": 200}, \{"name": "Synth", "muted": false},
+    \{"name": "Kick in", "muted": true}, \{"name": "Kick out", "muted": true}]}
+  """
+
+pub const interval = """
+  \{"name": "Break", "channels": [
+    \{"name": "Vocal", "muted": true},
+    \{"name": "Kick in", "muted": true}, \{"name": "Kick out", "muted": true}]}
+  """
