@@ -14,15 +14,12 @@ import ./readers {
   set_items, sheet_cells, sheet_rows, worst_cases,
 }
 import ./rig { Show }
-import ./samples { arena, club, duo, festival, gig_rig, house, interval, jazz, rock, two_bands }
+import ./samples {
+  arena, club, duo, festival, gig, gig_rig, house, interval, jazz, master_with, rock, two_bands,
+}
 import ./styles { Look }
 
 pub fn with_server(scenario: fn()) { scenarios.run(main, scenario) }
-
-// Posts a show whose master has just this channel.
-fn post_channel(channel: Str) -> Reply {
-  post(`{"name":"Gig","master":{"name":"Mix","channels":[` + channel + "]}}")
-}
 
 test "each saved show gets an id of its own" with scenarios {
   with_server(() => {
@@ -34,9 +31,9 @@ test "each saved show gets an id of its own" with scenarios {
 
 test "a level is a whole number of hundredths, within 200 dB of zero" with scenarios {
   with_server(() => {
-    expect post_channel(`{"name":"Kick","peak":20000,"fader":-20000}`).status() == 201
+    expect post(gig(master_with(`{"name":"Kick","peak":20000,"fader":-20000}`))).status() == 201
     for peak in ["20001", "-20001", "-6.02", `"-602"`, "null"] {
-      reply = post_channel(`{"name":"Kick","peak":` + peak + "}")
+      reply = post(gig(master_with(`{"name":"Kick","peak":` + peak + "}")))
       expect reply.status() == 400 and reply.text_at("field") == "master.channels[0].peak"
     }
   })
@@ -44,15 +41,13 @@ test "a level is a whole number of hundredths, within 200 dB of zero" with scena
 
 test "a missing peak, a misspelled field or a bad name is refused" with scenarios {
   with_server(() => {
-    expect post_channel(`{"name":"Kick"}`).status() == 400
-    expect post_channel(`{"name":"Kick","peak":0,"grop":"kick"}`).status() == 400
-    expect post_channel(`{"name":"Kick","peak":0,"group":" "}`).status() == 400
-    expect post_channel(`{"peak":0,"name":"` + "é".repeat(80) + `"}`).status() == 201
-    expect post_channel(`{"peak":0,"name":"` + "é".repeat(81) + `"}`).status() == 400
+    expect post(gig(master_with(`{"name":"Kick"}`))).status() == 400
+    expect post(gig(master_with(`{"name":"Kick","peak":0,"grop":"kick"}`))).status() == 400
+    expect post(gig(master_with(`{"name":"Kick","peak":0,"group":" "}`))).status() == 400
+    expect post(gig(master_with(`{"peak":0,"name":"` + "é".repeat(80) + `"}`))).status() == 201
+    expect post(gig(master_with(`{"peak":0,"name":"` + "é".repeat(81) + `"}`))).status() == 400
   })
 }
-
-fn post_master(master: Str) -> Reply { post(`{"name":"Gig","master":` + master + "}") }
 
 // Returns a bus whose field `kind` has this many copies of `input`.
 fn bus_with(kind: Str, count: Int, input: Str) -> Text {
@@ -70,15 +65,15 @@ fn expect_refused(reply: Reply, reason: Str) {
 
 test "a show has at most 4,000 channels and 1,000 buses, which are at most 16 deep" with scenarios {
   with_server(() => {
-    expect post_master(bus_with("buses", 2, stage_box(2_000))).status() == 201
-    expect_refused(post_master(bus_with("buses", 2, stage_box(2_001))), "4,000 channels")
+    expect post(gig(bus_with("buses", 2, stage_box(2_000)))).status() == 201
+    expect_refused(post(gig(bus_with("buses", 2, stage_box(2_001)))), "4,000 channels")
 
-    expect post_master(bus_with("buses", 999, nested_bus(1))).status() == 201
-    expect_refused(post_master(bus_with("buses", 500, nested_bus(2))), "1,000 buses")
+    expect post(gig(bus_with("buses", 999, nested_bus(1)))).status() == 201
+    expect_refused(post(gig(bus_with("buses", 500, nested_bus(2)))), "1,000 buses")
 
-    expect post_master(nested_bus(16)).status() == 201
-    expect_refused(post_master(nested_bus(17)), "16 deep")
-    expect post_master(nested_bus(10_000)).status() == 400
+    expect post(gig(nested_bus(16))).status() == 201
+    expect_refused(post(gig(nested_bus(17))), "16 deep")
+    expect post(gig(nested_bus(10_000))).status() == 400
   })
 }
 
@@ -107,7 +102,7 @@ test "a show can be fetched, replaced and deleted, and each outlasts a power fai
 
 test "the deepest show is read back after a restart" with scenarios {
   with_server(() => {
-    path = "/shows/{post_master(nested_bus(16)).text_at("id")}"
+    path = save(gig(nested_bus(16)))
     before = get(path).body
     power_loss()
     start([])
@@ -126,18 +121,13 @@ test "a replacement that's refused leaves the show as it was" with scenarios {
   })
 }
 
-// Returns the show "Gig", whose master has these channels, and then any other fields in `more`.
-fn gig(channels: Str, more: Str = "") -> Text {
-  `{"name":"Gig","master":{"name":"Master","channels":[` + channels + "]" + more + "}}"
-}
-
 test "a fader with a decimal point is refused, and isn't taken for hundredths" with scenarios {
   with_server(() => {
-    reply = post(gig(`{"name":"Vocal","peak":-300,"fader":6.0}`))
+    reply = post(gig(master_with(`{"name":"Vocal","peak":-300,"fader":6.0}`)))
     expect_field_refused(reply, "master.channels[0].fader")
     expect get("/shows").int_at("shows.size") == 0
 
-    path = save(gig(`{"name":"Vocal","peak":-300,"fader":600}`))
+    path = save(gig(master_with(`{"name":"Vocal","peak":-300,"fader":600}`)))
     expect get("{path}/headroom.json").json_at("buses.0")
       == `{"name":"Master","above":[],"level":300,"headroom":-300,"status":"clips",`
         + `"set":null,"clips_in":[]}`
@@ -149,7 +139,7 @@ test "a clip point or a trim with a decimal point is refused" with scenarios {
     reply = post(`{"name":"Gig","clip_point":18.0,"master":{"name":"Master"}}`)
     expect_field_refused(reply, "clip_point")
     expect_field_refused(
-      post(gig("", `,"buses":[{"name":"Band","trim":-0.0}]`)),
+      post(gig(master_with("", `,"buses":[{"name":"Band","trim":-0.0}]`))),
       "master.buses[0].trim",
     )
   })
@@ -407,11 +397,11 @@ test "the page says so if nothing clips" with scenarios {
 test "the page's styles make a bus that clips and its verdict red, and safe ones green"
     with scenarios {
   with_server(() => {
-    over = get("{save(gig(`{"name":"Vocal","peak":100}`))}/headroom")
+    over = get("{save(gig(master_with(`{"name":"Vocal","peak":100}`)))}/headroom")
     expect block_with(over, "1 bus will clip: Master.").looks == [clipping_banner]
     expect is_all_red(block_with(over, "Master|0.00|1.00|-1.00|CLIPS"))
 
-    under = get("{save(gig(`{"name":"Vocal","peak":-100}`))}/headroom")
+    under = get("{save(gig(master_with(`{"name":"Vocal","peak":-100}`)))}/headroom")
     expect block_with(under, "No bus clips. The least headroom is 1.00 dB.").looks == [safe_banner]
     row = block_with(under, "Master|0.00|-1.00|1.00|OK")
     expect row.shows(:green) and not row.shows(:red)
@@ -449,27 +439,35 @@ test "a group's name can be typed two ways without hiding a bus that clips" with
   )
 
   with_server(() => {
-    channels =
-      [first, second].map(group => "\{\"name\":\"Mic\",\"peak\":-500,\"group\":\"{group}\"}")
-    path = "/shows/{post_channel(channels.join(",")).text_at("id")}"
-    expect sheet_rows(get("{path}/headroom.csv"))[1] == "Mix||0.00|1.02|0.00|-1.02|CLIPS"
-    expect get("{path}/headroom").contains("1 bus will clip: Mix.")
+    path = save(gig(mics_in([first, second], -500)))
+    expect sheet_rows(get("{path}/headroom.csv"))[1] == "Master||0.00|1.02|0.00|-1.02|CLIPS"
+    expect get("{path}/headroom").contains("1 bus will clip: Master.")
     expect get("{path}/headroom.json").json_at("lone_groups") == "[]"
   })
 }
 
-const mistyped_kicks =
-  `{"name":"In","peak":-500,"group":"kick"},` + `{"name":"Out","peak":-500,"group":"kik"}`
+// Returns a master that has a channel at this peak in each of the groups.
+fn mics_in(groups: [Str], peak: Int) -> Text {
+  channels = groups.map(group => {
+    json.object().put("name", "Mic").put("peak", peak).put("group", group).finish()
+  })
+
+  master_with(channels.join(","))
+}
+
+const mistyped_kicks = gig(
+  master_with(`{"name":"In","peak":-500,"group":"kick"},{"name":"Out","peak":-500,"group":"kik"}`)
+)
 
 test "a mistyped group is named in the JSON, and changes no level, status or sheet" with scenarios {
   with_server(() => {
-    path = save(gig(mistyped_kicks))
+    path = save(mistyped_kicks)
     report = get("{path}/headroom.json")
     expect report.json_at("lone_groups") == `["kick","kik"]`
     expect report.int_at("buses.0.level") == -199 and report.text_at("buses.0.status") == "ok"
     expect sheet_rows(get("{path}/headroom.csv"))[1..] == ["Master||0.00|-1.99|0.00|1.99|OK"]
 
-    expect anonymous().put(path, gig(mistyped_kicks.replace("kik", "Kick "))).status() == 204
+    expect anonymous().put(path, mistyped_kicks.replace("kik", "Kick ")).status() == 204
     mended = get("{path}/headroom.json")
     expect mended.int_at("buses.0.level") == 102 and mended.json_at("lone_groups") == "[]"
   })
@@ -478,13 +476,13 @@ test "a mistyped group is named in the JSON, and changes no level, status or she
 test "the page warns of a mistyped group under the verdict, in neither red nor green"
     with scenarios {
   with_server(() => {
-    path = save(gig(mistyped_kicks))
+    path = save(mistyped_kicks)
     blocks = styles.blocks_of(get("{path}/headroom").body)
     expect blocks[0].text == "No bus clips. The least headroom is 1.99 dB."
     expect blocks[1].text == "2 groups have only one channel: kick, kik. Check the spelling."
     expect blocks[1].looks == [Look { background: :yellow, border: :yellow }]
 
-    expect anonymous().put(path, gig(mistyped_kicks.replace("kik", "Kick "))).status() == 204
+    expect anonymous().put(path, mistyped_kicks.replace("kik", "Kick ")).status() == 204
     mended = get("{path}/headroom")
     expect mended.contains("1 bus will clip") and not mended.contains("only one channel")
   })
@@ -492,7 +490,8 @@ test "the page warns of a mistyped group under the verdict, in neither red nor g
 
 test "the warning shows a lone group's name as text, and not as markup" with scenarios {
   with_server(() => {
-    page = get("{save(gig(`{"name":"Mic","peak":-500,"group":"<b>kick</b>"}`))}/headroom")
+    page =
+      get("{save(gig(master_with(`{"name":"Mic","peak":-500,"group":"<b>kick</b>"}`)))}/headroom")
     expect styles.blocks_of(page.body)[1].text
       == "1 group has only one channel: <b>kick</b>. Check the spelling."
     expect not page.body.contains("<b>")
@@ -503,8 +502,10 @@ test "a group isn't lone if its other channel is muted, or on another bus" with 
   with_server(() => {
     path = save(
       gig(
-        `{"name":"Left","peak":-500,"group":"keys"}`,
-        `,"buses":[{"name":"Band","channels":[{"name":"Right","peak":0,"group":"KEYS","muted":true}]}]`,
+        master_with(
+          `{"name":"Left","peak":-500,"group":"keys"}`,
+          `,"buses":[{"name":"Band","channels":[{"name":"Right","peak":0,"group":"KEYS","muted":true}]}]`,
+        )
       )
     )
 
@@ -519,8 +520,10 @@ test "lone groups are named as typed and in the page's order, even if they're mu
   with_server(() => {
     path = save(
       gig(
-        `{"name":"Vocal","peak":-900},{"name":"Mic","peak":-900,"group":"Zither"}`,
-        `,"buses":[{"name":"Drums","channels":[{"name":"Mic","peak":0,"group":"Bell","muted":true}]}]`,
+        master_with(
+          `{"name":"Vocal","peak":-900},{"name":"Mic","peak":-900,"group":"Zither"}`,
+          `,"buses":[{"name":"Drums","channels":[{"name":"Mic","peak":0,"group":"Bell","muted":true}]}]`,
+        )
       )
     )
 
@@ -532,12 +535,9 @@ fn in_decibels(hundredths: Int?, if_silent: Str = "") -> Text {
   (F64(hundredths else return if_silent) / 100.0).to_fixed(2)
 }
 
-fn label_of(line: model.Line) -> Str {
-  if line.level is none { "Silent" } else if line.clips { "CLIPS" } else { "OK" }
-}
-
-fn set_label(least: Int?) -> Str {
-  if (least else return "Silent") <= 0 { "CLIPS" } else { "OK" }
+// A line of a short table may be known to clip, though its own bus has headroom.
+fn label_of(headroom: Int?, is_known_to_clip: Bool = false) -> Str {
+  if (headroom else return "Silent") <= 0 or is_known_to_clip { "CLIPS" } else { "OK" }
 }
 
 fn expect_json_as_modeled(report: Reply, show: Show, lines: [model.Line]) {
@@ -550,7 +550,7 @@ fn expect_json_as_modeled(report: Reply, show: Show, lines: [model.Line]) {
         .put("above", line.feeds_into.reversed())
         .put("level", line.level)
         .put("headroom", line.headroom)
-        .put("status", label_of(line).lower_ascii())
+        .put("status", label_of(line.headroom, line.clips).lower_ascii())
         .put("set", line.set)
         .put("clips_in", line.clips_in)
         .finish()
@@ -562,7 +562,7 @@ fn expect_json_as_modeled(report: Reply, show: Show, lines: [model.Line]) {
       json.object()
         .put("name", set.name)
         .put("headroom", least)
-        .put("status", set_label(least).lower_ascii())
+        .put("status", label_of(least).lower_ascii())
         .finish()
     })
 }
@@ -575,7 +575,7 @@ fn expect_sheet_as_modeled(download: Reply, show: Show, lines: [model.Line]) {
   expect sheet_rows(download)[1..] == lines.map(line => {
     "{line.bus.name}|{line.feeds_into.join(" > ")}|{in_decibels(line.bus.trim)}|"
       + "{in_decibels(line.level)}|{in_decibels(show.clip_point)}|{in_decibels(line.headroom)}|"
-      + label_of(line)
+      + label_of(line.headroom, line.clips)
       + set_cells(show, line)
   })
 }
@@ -583,7 +583,7 @@ fn expect_sheet_as_modeled(download: Reply, show: Show, lines: [model.Line]) {
 fn modeled_page_rows(show: Show, line: model.Line) -> List<Text> {
   indent = "..".repeat(line.feeds_into.size)
   bus_row = "{indent}{line.bus.name}||{in_decibels(line.bus.trim)}|{in_decibels(line.level, "–")}|"
-    + "{in_decibels(line.headroom, "–")}|{label_of(line)}{set_cells(show, line)}"
+    + "{in_decibels(line.headroom, "–")}|{label_of(line.headroom, line.clips)}{set_cells(show, line)}"
   [bus_row] + line.bus.channels.map(channel => {
     level = if channel.muted { "–" } else { in_decibels(channel.peak + channel.fader) }
     note = match channel.group {
@@ -625,7 +625,7 @@ fn expect_page_as_modeled(page: Reply, show: Show, lines: [model.Line]) {
 
   // A row's class gives it its color.
   classes = page.body.split_text(`<tr class="bus `).map(row => "{row.cut('"').0}")
-  expect classes[1..] == lines.map(line => label_of(line).lower_ascii())
+  expect classes[1..] == lines.map(line => label_of(line.headroom, line.clips).lower_ascii())
 }
 
 fn expect_colors_as_modeled(page: Reply, lines: [model.Line]) {
@@ -638,7 +638,7 @@ fn expect_colors_as_modeled(page: Reply, lines: [model.Line]) {
   expect rows.size == lines.size
   for at, line in lines {
     expect if line.clips { is_all_red(rows[at]) } else { not rows[at].shows(:red) }
-    expect rows[at].shows(:green) == (label_of(line) == "OK")
+    expect rows[at].shows(:green) == (label_of(line.headroom, line.clips) == "OK")
   }
 }
 
@@ -700,16 +700,12 @@ test "a show is still on the disk after the server is stopped"
     .contains("1 bus will clip: Drums.")
 }
 
-fn with_sets(sets: [Str], master: Str = gig_rig) -> Text {
-  "\{\"name\":\"Gig\",\"master\":{master},\"sets\":[{sets.join(",")}]}"
-}
-
 // Returns the set "Band", whose field `kind` has these changes.
 fn changing(kind: Str, changes: Str) -> Text { "\{\"name\":\"Band\",\"{kind}\":[{changes}]}" }
 
 test "a fetched show has its sets, and means the same when it's sent back" with scenarios {
   with_server(() => {
-    show = with_sets([duo, house, rock, jazz])
+    show = gig(gig_rig, [duo, house, rock, jazz])
     path = save(show)
     reports = all_reports(path)
     expect get(path).json_at("sets.2.channels") == `[{"name":"Kick in","peak":-100}]`
@@ -734,27 +730,27 @@ test "a change has to name exactly one channel or bus, as it was typed" with sce
   with_server(() => {
     for name in ["vocal", "Vocal ", "Drums"] {
       set = changing("channels", "\{\"name\":\"{name}\",\"peak\":0}")
-      expect_show_refused(with_sets([set]), "sets[0].channels[0].name")
+      expect_show_refused(gig(gig_rig, [set]), "sets[0].channels[0].name")
     }
 
     set = changing("buses", `{"name":"Keys","trim":0},{"name":"Vocal","trim":0}`)
-    expect_show_refused(with_sets([house, set]), "sets[1].buses[1].name")
+    expect_show_refused(gig(gig_rig, [house, set]), "sets[1].buses[1].name")
 
     two_kicks = gig_rig.replace("Synth", "Kick in")
-    expect_show_refused(with_sets([rock], two_kicks), "sets[0].channels[0].name")
+    expect_show_refused(gig(two_kicks, [rock]), "sets[0].channels[0].name")
 
     // A channel may share its name with a bus.
-    expect post(with_sets([jazz], gig_rig.replace("Vocal", "Drums"))).status() == 201
+    expect post(gig(gig_rig.replace("Vocal", "Drums"), [jazz])).status() == 201
   })
 }
 
 test "buses may share a name, so long as no set changes them" with scenarios {
   with_server(() => {
     two_drums = gig_rig.replace("Keys", "Drums")
-    path = save(with_sets([house, rock], two_drums))
+    path = save(gig(two_drums, [house, rock]))
     reports = all_reports(path)
 
-    reply = anonymous().put(path, with_sets([house, rock, jazz], two_drums))
+    reply = anonymous().put(path, gig(two_drums, [house, rock, jazz]))
     expect_field_refused(reply, "sets[2].buses[0].name")
     expect all_reports(path) == reports
     expect get("{path}/headroom.json").int_at("buses.1.level") == 208
@@ -764,13 +760,13 @@ test "buses may share a name, so long as no set changes them" with scenarios {
 test "a repeated change or set is refused, at the later name" with scenarios {
   with_server(() => {
     twice = changing("channels", `{"name":"Vocal","peak":0},{"name":"Vocal","muted":true}`)
-    expect_show_refused(with_sets([twice]), "sets[0].channels[1].name")
+    expect_show_refused(gig(gig_rig, [twice]), "sets[0].channels[1].name")
 
     trims = `{"name":"Keys","trim":0},{"name":"Master","trim":0},{"name":"Keys","trim":0}`
-    expect_show_refused(with_sets([changing("buses", trims)]), "sets[0].buses[2].name")
+    expect_show_refused(gig(gig_rig, [changing("buses", trims)]), "sets[0].buses[2].name")
 
-    expect_show_refused(with_sets([house, rock, house]), "sets[2].name")
-    expect post(with_sets([house, `{"name":"house"}`, `{"name":"House "}`])).status() == 201
+    expect_show_refused(gig(gig_rig, [house, rock, house]), "sets[2].name")
+    expect post(gig(gig_rig, [house, `{"name":"house"}`, `{"name":"House "}`])).status() == 201
   })
 }
 
@@ -787,32 +783,32 @@ test "the rules on numbers, names and unknown fields apply inside a set" with sc
       ("group", `"kick"`),
     ] {
       set = changing("channels", "\{\"name\":\"Vocal\",\"{field}\":{value}}")
-      expect_show_refused(with_sets([set]), "sets[0].channels[0].{field}")
+      expect_show_refused(gig(gig_rig, [set]), "sets[0].channels[0].{field}")
     }
 
     for change in [`{"name":"Keys"}`, `{"name":"Keys","trim":-6.0}`] {
-      expect_show_refused(with_sets([changing("buses", change)]), "sets[0].buses[0].trim")
+      expect_show_refused(gig(gig_rig, [changing("buses", change)]), "sets[0].buses[0].trim")
     }
 
     for name in [" ", "é".repeat(81)] {
-      expect_show_refused(with_sets(["\{\"name\":\"{name}\"}"]), "sets[0].name")
+      expect_show_refused(gig(gig_rig, ["\{\"name\":\"{name}\"}"]), "sets[0].name")
     }
 
-    expect_show_refused(with_sets([`{"name":"Band","clip_point":0}`]), "sets[0].clip_point")
+    expect_show_refused(gig(gig_rig, [`{"name":"Band","clip_point":0}`]), "sets[0].clip_point")
   })
 }
 
 test "a show has at most 30 sets" with scenarios {
   with_server(() => {
     sets = List.filled_by(31, at => "\{\"name\":\"S{at}\"}")
-    expect post(with_sets(sets[..30])).status() == 201
-    expect_show_refused(with_sets(sets), "sets")
+    expect post(gig(gig_rig, sets[..30])).status() == 201
+    expect_show_refused(gig(gig_rig, sets), "sets")
   })
 }
 
 test "the JSON gives each bus its worst set, and each set its least headroom" with scenarios {
   with_server(() => {
-    report = get("{save(with_sets([duo, house, rock]))}/headroom.json")
+    report = get("{save(gig(gig_rig, [duo, house, rock]))}/headroom.json")
     expect worst_cases(report) == [
       `"Master" -3 "ok" "Duo" []`,
       `"Drums" 208 "clips" "Rock" ["House","Rock"]`,
@@ -829,7 +825,7 @@ test "the JSON gives each bus its worst set, and each set its least headroom" wi
 
 test "the first set wins a tie, and the bare rig doesn't count" with scenarios {
   with_server(() => {
-    path = save(with_sets([jazz, jazz.replace("Jazz", "Encore")]))
+    path = save(gig(gig_rig, [jazz, jazz.replace("Jazz", "Encore")]))
     expect worst_cases(get("{path}/headroom.json")) == [
       `"Master" -545 "ok" "Jazz" []`,
       `"Drums" -498 "ok" "Jazz" []`,
@@ -844,12 +840,12 @@ test "the first set wins a tie, and the bare rig doesn't count" with scenarios {
 test "a set may silence every bus, and the bare rig counts again once the sets are gone"
     with scenarios {
   with_server(() => {
-    path = save(with_sets([interval]))
+    path = save(gig(gig_rig, [interval]))
     expect get("{path}/headroom").contains("Every bus is silent.")
     expect get("{path}/headroom.json").json_at("sets")
       == `[{"name":"Break","headroom":null,"status":"silent"}]`
 
-    expect anonymous().put(path, with_sets([])).status() == 204
+    expect anonymous().put(path, gig(gig_rig)).status() == 204
     report = get("{path}/headroom.json")
     expect report.json_at("sets") == "[]"
     expect worst_cases(report) == [
@@ -864,7 +860,7 @@ test "a set may silence every bus, and the bare rig counts again once the sets a
 
 test "the sheet names each bus's worst set, and those in which it clips" with scenarios {
   with_server(() => {
-    expect sheet_rows(get("{save(with_sets([duo, house, rock]))}/headroom.csv")) == [
+    expect sheet_rows(get("{save(gig(gig_rig, [duo, house, rock]))}/headroom.csv")) == [
       "Bus|Feeds into|Trim (dB)|Level (dB)|Clip point (dB)|Headroom (dB)|Status|Set|Clips in",
       "Master||-3.00|-0.03|0.00|0.03|OK|Duo|",
       "Drums|Master|0.00|2.08|0.00|-2.08|CLIPS|Rock|House, Rock",
@@ -876,7 +872,7 @@ test "the sheet names each bus's worst set, and those in which it clips" with sc
 test "a set's name is guarded in the sheet, as a bus's is" with scenarios {
   name = each("+44 & <Co>", "=1+1", "@home", "-5", "1975-01-02")
   with_server(() => {
-    show = with_sets([rock.replace("Rock", name)], gig_rig.replace("Drums", name))
+    show = gig(gig_rig.replace("Drums", name), [rock.replace("Rock", name)])
     expect sheet_rows(get("{save(show)}/headroom.csv"))[2]
       == "'{name}|Master|0.00|2.08|0.00|-2.08|CLIPS|'{name}|'{name}"
   })
@@ -884,7 +880,7 @@ test "a set's name is guarded in the sheet, as a bus's is" with scenarios {
 
 test "the page lists the sets, and shows each bus with its worst set's channels" with scenarios {
   with_server(() => {
-    page = get("{save(with_sets([duo, house, rock, interval]))}/headroom")
+    page = get("{save(gig(gig_rig, [duo, house, rock, interval]))}/headroom")
     expect page.contains("1 bus will clip: Drums.")
     expect set_items(page).map(item => item.text) == [
       "Duo|: 0.03 dB of headroom, |OK",
@@ -910,14 +906,14 @@ test "a bus that's silent in every set shows the first set's trim and channels" 
   with_server(() => {
     first = `{"name":"First","channels":[{"name":"Synth","peak":100}],`
       + `"buses":[{"name":"Keys","trim":-200}]}`
-    expect page_rows(get("{save(with_sets([first, house]))}/headroom"))[5..]
+    expect page_rows(get("{save(gig(gig_rig, [first, house]))}/headroom"))[5..]
       == ["..Keys||-2.00|–|–|Silent||", "....Synth|1.00|0.00|–||Muted||"]
   })
 }
 
 test "the page of a show with no sets has no trace of them" with scenarios {
   with_server(() => {
-    page = get("{save(with_sets([]))}/headroom").body
+    page = get("{save(gig(gig_rig))}/headroom").body
     expect page.contains("<th>Status</th></tr>")
     expect page.count("<style>") == 1 and not page.contains("<ul")
   })
@@ -929,7 +925,7 @@ fn expect_set_list_as_modeled(page: Reply, show: Show) {
   for at, set in show.sets {
     least = model.least_headroom(show, set)
     headroom = if least is none { "" } else { "{in_decibels(least)} dB of headroom, " }
-    label = set_label(least)
+    label = label_of(least)
     expect items[at].text == "{set.name}|: {headroom}|{label}"
     expect if label == "CLIPS" { is_all_red(items[at]) } else { not items[at].shows(:red) }
     expect items[at].shows(:green) == (label == "OK")
@@ -955,7 +951,7 @@ test "with sets, the reports say what the model does of every bus and set" (seed
 test "one set has reports of its own, and its page leads to its sheet and the whole show"
     with scenarios {
   with_server(() => {
-    path = save(with_sets([duo, house, rock]))
+    path = save(gig(gig_rig, [duo, house, rock]))
     report = get("{path}/headroom.json?set=Duo")
     expect worst_cases(report)
       == [`"Master" -3 "ok" "Duo" []`, `"Drums" null "silent" null []`, `"Keys" -400 "ok" "Duo" []`]
@@ -979,7 +975,7 @@ test "one set has reports of its own, and its page leads to its sheet and the wh
 
 test "an unknown or empty set gets 404 from every report" with scenarios {
   with_server(() => {
-    (path, bare) = (save(with_sets([duo, house])), save(with_sets([])))
+    (path, bare) = (save(gig(gig_rig, [duo, house])), save(gig(gig_rig)))
     for kind in ["", ".csv", ".json"] {
       for query in ["set=duo", "set=", "set", "set=Duo%20", "set={"x".repeat(81)}"] {
         expect get("{path}/headroom{kind}?{query}").status() == 404
@@ -1006,7 +1002,7 @@ test "whatever a set's name, the page shows it as text, and its links lead to th
     "🎸".repeat(80),
   )
   with_server(() => {
-    whole = get("{save(with_sets([house, rock.replace(`"Rock"`, json.quote(name))]))}/headroom")
+    whole = get("{save(gig(gig_rig, [house, rock.replace(`"Rock"`, json.quote(name))]))}/headroom")
     own = get(links_of(whole)[2])
     expect own.status() == 200 and set_items(own).size == 1
     expect page_rows(own)[2].starts_with("..Drums||0.00|2.08|-2.08|CLIPS|")
@@ -1073,7 +1069,7 @@ const loud_tom = """
 
 test "a short sheet folds the deeper buses into those that it lists" with scenarios {
   with_server(() => {
-    sheet = "{save(with_sets([], deep_rig))}/headroom.csv"
+    sheet = "{save(gig(deep_rig))}/headroom.csv"
     expect sheet_rows(get("{sheet}?depth=1"))[1..] == ["Master (+6)||-3.00|-1.51|0.00|1.51|OK"]
     expect sheet_rows(get("{sheet}?depth=2")) == [
       "Bus|Feeds into|Trim (dB)|Level (dB)|Clip point (dB)|Headroom (dB)|Status",
@@ -1096,7 +1092,7 @@ test "a short sheet folds the deeper buses into those that it lists" with scenar
 
 test "a short sheet has each bus in its worst set, or in the chosen one" with scenarios {
   with_server(() => {
-    sheet = "{save(with_sets([house, loud_snare], deep_rig))}/headroom.csv"
+    sheet = "{save(gig(deep_rig, [house, loud_snare]))}/headroom.csv"
     expect sheet_rows(get("{sheet}?depth=2"))[2]
       == "Drums (+4)|Master|-2.00|0.75|0.00|-0.75|CLIPS|Rock|Rock"
     expect sheet_rows(get("{sheet}?set=House&depth=2"))[2]
@@ -1113,13 +1109,13 @@ test "a short sheet's line isn't safe if a bus that's folded into it clips" with
       "Choir|Master|0.00|18.00|18.00|0.00|CLIPS",
     ]
 
-    quiet_drums = "{save(with_sets([house, loud_tom], deep_rig))}/headroom.csv?depth=2"
+    quiet_drums = "{save(gig(deep_rig, [house, loud_tom]))}/headroom.csv?depth=2"
     expect sheet_rows(get(quiet_drums))[2]
       == "Drums (+4)|Master|-2.00|-1.20|0.00|1.20|CLIPS|House|Solo"
     expect sheet_rows(get("{quiet_drums}&set=House"))[2].ends_with("|OK|House|")
 
     // Drums itself only clips in Rock.
-    loud_drums = "{save(with_sets([loud_tom, house, loud_snare], deep_rig))}/headroom.csv?depth=2"
+    loud_drums = "{save(gig(deep_rig, [loud_tom, house, loud_snare]))}/headroom.csv?depth=2"
     expect sheet_rows(get(loud_drums))[2]
       == "Drums (+4)|Master|-2.00|0.75|0.00|-0.75|CLIPS|Rock|Solo, Rock"
   })
@@ -1127,7 +1123,7 @@ test "a short sheet's line isn't safe if a bus that's folded into it clips" with
 
 test "a depth is a whole number from 1 to 16, and the JSON takes no notice of it" with scenarios {
   with_server(() => {
-    report = "{save(with_sets([], deep_rig))}/headroom"
+    report = "{save(gig(deep_rig))}/headroom"
     full = get("{report}.json").body
     expect get("{report}.json?depth=1").body == full
     for depth in ["0", "17", "2.5", "two", "", "-1", "2.0", "1e1", "2%20", "9".repeat(30)] {
@@ -1145,7 +1141,7 @@ fn line_names(page: Reply) -> List<Text> {
 test "a short page leaves out the folded buses' channels, and leads to its sheet and to all buses"
     with scenarios {
   with_server(() => {
-    report = "{save(with_sets([], deep_rig))}/headroom"
+    report = "{save(gig(deep_rig))}/headroom"
     page = get("{report}?depth=2")
     expect line_names(page) == ["Master", "Vocal", "Drums (+4)", "Snare", "Keys", "Synth"]
     expect get(link_named(page, "Download the table")).body == get("{report}.csv?depth=2").body
@@ -1159,7 +1155,7 @@ test "a short page leaves out the folded buses' channels, and leads to its sheet
 
 test "a short page's verdict and warning still cover every bus" with scenarios {
   with_server(() => {
-    page = get("{save(with_sets([], deep_rig))}/headroom?depth=1")
+    page = get("{save(gig(deep_rig))}/headroom?depth=1")
     expect line_names(page) == ["Master (+6)", "Vocal"]
     expect page.contains("No bus clips. The least headroom is 1.20 dB.")
     expect page.contains("1 group has only one channel: tom.")
@@ -1168,7 +1164,7 @@ test "a short page's verdict and warning still cover every bus" with scenarios {
 
 test "a short page's links to a set, its sheet and the whole show keep the depth" with scenarios {
   with_server(() => {
-    report = "{save(with_sets([house, loud_snare], deep_rig))}/headroom"
+    report = "{save(gig(deep_rig, [house, loud_snare]))}/headroom"
     whole = get("{report}?depth=2")
     expect whole.contains("1 bus will clip: Drums.")
     expect is_all_red(block_with(whole, "Drums (+4)|-2.00|0.75|-0.75|CLIPS|Rock|Rock"))
@@ -1349,15 +1345,6 @@ test "a sheet names a set in its heading and file name exactly when it's of that
   })
 }
 
-// Saves a show whose master has a channel at this peak in each of the groups, and returns its path.
-fn save_groups(groups: [Str], peak: Int) -> Text {
-  channels = groups.map(group => {
-    json.object().put("name", "Mic").put("peak", peak).put("group", group).finish()
-  })
-
-  save(gig(channels.join(",")))
-}
-
 test "a character that can't be seen doesn't split a group, and is kept as typed" with scenarios {
   (first, second) = each(
     ("kick", "kick\u{0}"),
@@ -1369,13 +1356,13 @@ test "a character that can't be seen doesn't split a group, and is kept as typed
   )
 
   with_server(() => {
-    path = save_groups([first, second], -500)
+    path = save(gig(mics_in([first, second], -500)))
     report = get("{path}/headroom.json")
     expect report.int_at("buses.0.level") == 102 and report.text_at("buses.0.status") == "clips"
     expect report.json_at("lone_groups") == "[]"
     expect get(path).text_at("master.channels.1.group") == second
 
-    doubled = save_groups([first, first, second, second], -1_100)
+    doubled = save(gig(mics_in([first, first, second, second], -1_100)))
     expect get("{doubled}/headroom.json").int_at("buses.0.level") == 104
   })
 }
@@ -1383,7 +1370,7 @@ test "a character that can't be seen doesn't split a group, and is kept as typed
 test "spellings that can be seen to differ are different groups" with scenarios {
   (first, second) = each(("kick 1", "kick 2"), ("kick\tin", "kickin"), ("Bob's", "Bob’s"))
   with_server(() => {
-    report = get("{save_groups([first, second], -500)}/headroom.json")
+    report = get("{save(gig(mics_in([first, second], -500)))}/headroom.json")
     expect report.int_at("buses.0.level") == -199
     expect json.parse(report.body).at("lone_groups").decode<List<Text>>() == [first, second]
   })
@@ -1398,8 +1385,8 @@ test "a set's name doesn't scramble its headroom, and still leads to its page" w
   )
 
   with_server(() => {
-    master = "\{\"name\":\"Master\",\"channels\":[\{\"name\":\"Vocal\",\"peak\":{peak}}]}"
-    page = get("{save(with_sets([json.object().put("name", name).finish()], master))}/headroom")
+    master = master_with("\{\"name\":\"Vocal\",\"peak\":{peak}}")
+    page = get("{save(gig(master, [json.object().put("name", name).finish()]))}/headroom")
     expect layout.lines_of(page.body)[4] == line
 
     own = get(links_of(page)[1])
@@ -1412,7 +1399,7 @@ test "a bus's name doesn't reverse the rest of the verdict" with scenarios {
   with_server(() => {
     buses = `[{"name":"Drums\u202e","channels":[{"name":"Kick","peak":100}]},`
       + `{"name":"Keys","channels":[{"name":"Synth","peak":100}]}]`
-    page = get("{save(gig("", `,"trim":-2000,"buses":` + buses))}/headroom")
+    page = get("{save(gig(master_with("", `,"trim":-2000,"buses":` + buses)))}/headroom")
     expect layout.lines_of(page.body)[3] == "2 buses will clip: Drums, Keys."
   })
 }

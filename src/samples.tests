@@ -1,5 +1,15 @@
 // The shows and sets that the tests of several subjects share, as JSON.
 
+// Returns the show "Gig", with this master and these sets.
+pub fn gig(master: Str, sets: [Str] = []) -> Text {
+  "\{\"name\":\"Gig\",\"master\":{master},\"sets\":[{sets.join(",")}]}"
+}
+
+// Returns the bus "Master", with these channels, and then any other fields in `more`.
+pub fn master_with(channels: Str, more: Str = "") -> Text {
+  `{"name":"Master","channels":[` + channels + "]" + more + "}"
+}
+
 pub const club = `{"name":"Club","clip_point":1800,"master":{"name":"Mix"}}`
 
 pub const festival = """
@@ -32,6 +42,7 @@ pub const two_bands = """
    "sets": [\{"name": "Jazz"}, \{"name": "Rock", "channels": [\{"name": "Vocal", "peak": 200}]}]}
   """
 
+// This is a master, and the sets that follow are for it.
 pub const gig_rig = """
   \{"name": "Master", "trim": -300,
    "channels": [\{"name": "Vocal", "peak": -600}],
