@@ -68,3 +68,8 @@ pub const interval = """
     \{"name": "Vocal", "muted": true},
     \{"name": "Kick in", "muted": true}, \{"name": "Kick out", "muted": true}]}
   """
+
+// Returns a chain of this many empty buses.
+pub fn nested_bus(depth: Int) -> Text {
+  `{"name":"Bus","buses":[`.repeat(depth) + "]}".repeat(depth)
+}
