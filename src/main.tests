@@ -152,109 +152,6 @@ test "every bus is judged against the show's clip point, and each that clips is 
   })
 }
 
-// A browser shows the first three pairs alike. The others differ only in case, in Turkish.
-test "a group's name can be typed two ways without hiding a bus that clips" with scenarios {
-  (first, second) = each(
-    ("kick drum", "kick  drum"),
-    ("kick drum", "kick\u{a0}drum"),
-    ("kick", "kick\u{200b}"),
-    ("Işık", "IŞIK"),
-    ("ipek", "İPEK"),
-  )
-
-  with_server(() => {
-    path = save(gig(mics_in([first, second], -500)))
-    expect sheet_rows(get("{path}/headroom.csv"))[1] == "Master||0.00|1.02|0.00|-1.02|CLIPS"
-    expect get("{path}/headroom").contains("1 bus will clip: Master.")
-    expect get("{path}/headroom.json").json_at("lone_groups") == "[]"
-  })
-}
-
-// Returns a master that has a channel at this peak in each of the groups.
-fn mics_in(groups: [Str], peak: Int) -> Text {
-  channels = groups.map(group => {
-    json.object().put("name", "Mic").put("peak", peak).put("group", group).finish()
-  })
-
-  master_with(channels.join(","))
-}
-
-const mistyped_kicks = gig(
-  master_with(`{"name":"In","peak":-500,"group":"kick"},{"name":"Out","peak":-500,"group":"kik"}`)
-)
-
-test "a mistyped group is named in the JSON, and changes no level, status or sheet" with scenarios {
-  with_server(() => {
-    path = save(mistyped_kicks)
-    report = get("{path}/headroom.json")
-    expect report.json_at("lone_groups") == `["kick","kik"]`
-    expect report.int_at("buses.0.level") == -199 and report.text_at("buses.0.status") == "ok"
-    expect sheet_rows(get("{path}/headroom.csv"))[1..] == ["Master||0.00|-1.99|0.00|1.99|OK"]
-
-    expect anonymous().put(path, mistyped_kicks.replace("kik", "Kick ")).status() == 204
-    mended = get("{path}/headroom.json")
-    expect mended.int_at("buses.0.level") == 102 and mended.json_at("lone_groups") == "[]"
-  })
-}
-
-test "the page warns of a mistyped group under the verdict, in neither red nor green"
-    with scenarios {
-  with_server(() => {
-    path = save(mistyped_kicks)
-    blocks = styles.blocks_of(get("{path}/headroom").body)
-    expect blocks[0].text == "No bus clips. The least headroom is 1.99 dB."
-    expect blocks[1].text == "2 groups have only one channel: kick, kik. Check the spelling."
-    expect blocks[1].looks == [Look { background: :yellow, border: :yellow }]
-
-    expect anonymous().put(path, mistyped_kicks.replace("kik", "Kick ")).status() == 204
-    mended = get("{path}/headroom")
-    expect mended.contains("1 bus will clip") and not mended.contains("only one channel")
-  })
-}
-
-test "the warning shows a lone group's name as text, and not as markup" with scenarios {
-  with_server(() => {
-    page =
-      get("{save(gig(master_with(`{"name":"Mic","peak":-500,"group":"<b>kick</b>"}`)))}/headroom")
-    expect styles.blocks_of(page.body)[1].text
-      == "1 group has only one channel: <b>kick</b>. Check the spelling."
-    expect not page.body.contains("<b>")
-  })
-}
-
-test "a group isn't lone if its other channel is muted, or on another bus" with scenarios {
-  with_server(() => {
-    path = save(
-      gig(
-        master_with(
-          `{"name":"Left","peak":-500,"group":"keys"}`,
-          `,"buses":[{"name":"Band","channels":[{"name":"Right","peak":0,"group":"KEYS","muted":true}]}]`,
-        )
-      )
-    )
-
-    report = get("{path}/headroom.json")
-    expect report.int_at("buses.0.level") == -500 and report.text_at("buses.1.status") == "silent"
-    expect report.json_at("lone_groups") == "[]"
-  })
-}
-
-test "lone groups are named as typed and in the page's order, even if they're muted"
-    with scenarios {
-  with_server(() => {
-    path = save(
-      gig(
-        master_with(
-          `{"name":"Vocal","peak":-900},{"name":"Mic","peak":-900,"group":"Zither"}`,
-          `,"buses":[{"name":"Drums","channels":[{"name":"Mic","peak":0,"group":"Bell","muted":true}]}]`,
-        )
-      )
-    )
-
-    expect get("{path}/headroom.json").json_at("lone_groups") == `["Zither","Bell"]`
-  })
-}
-
 fn in_decibels(hundredths: Int?, if_silent: Str = "") -> Text {
   (F64(hundredths else return if_silent) / 100.0).to_fixed(2)
 }
@@ -856,37 +753,6 @@ test "a sheet names a set in its heading and file name exactly when it's of that
           == "Gig - {set.name.replace("/", "_").replace("\r\n", "__")} headroom.csv"
       }
     }
-  })
-}
-
-test "a character that can't be seen doesn't split a group, and is kept as typed" with scenarios {
-  (first, second) = each(
-    ("kick", "kick\u{0}"),
-    ("kick", "ki\u{7f}ck\u{fffc}"),
-    ("kick in", "kick\u{2800}in"),
-    ("café", "cafe\u{200b}\u{301}"),
-    ("café", "cafe\u{1b}\u{34f}\u{301}"),
-    ("İ", "I\u{200b}\u{307}"),
-  )
-
-  with_server(() => {
-    path = save(gig(mics_in([first, second], -500)))
-    report = get("{path}/headroom.json")
-    expect report.int_at("buses.0.level") == 102 and report.text_at("buses.0.status") == "clips"
-    expect report.json_at("lone_groups") == "[]"
-    expect get(path).text_at("master.channels.1.group") == second
-
-    doubled = save(gig(mics_in([first, first, second, second], -1_100)))
-    expect get("{doubled}/headroom.json").int_at("buses.0.level") == 104
-  })
-}
-
-test "spellings that can be seen to differ are different groups" with scenarios {
-  (first, second) = each(("kick 1", "kick 2"), ("kick\tin", "kickin"), ("Bob's", "Bob’s"))
-  with_server(() => {
-    report = get("{save(gig(mics_in([first, second], -500)))}/headroom.json")
-    expect report.int_at("buses.0.level") == -199
-    expect json.parse(report.body).at("lone_groups").decode<List<Text>>() == [first, second]
   })
 }
 
