@@ -1,10 +1,10 @@
-// The HTML of the list of shows, and of each show's bus tree. Every name goes through `names`.
+// The HTML of the list of shows, and of each show's bus tree. Every name goes through `direction`.
 import markup
 import ./decibels
 import ./folding { Depth }
 import ./headroom { Row, SetReading, Verdict }
 import ./levels
-import ./names
+import ./direction
 import ./rig { Channel, Show }
 import ./shows { Listing }
 
@@ -32,7 +32,7 @@ fn only_if(is_wanted: Bool, piece: Html) -> Html {
 pub fn of_listing(listing: Listing) -> Html {
   var items = List<Html>()
   for show in listing.shows {
-    items.push("<li><a href='/shows/{show.id}/headroom'>{names.as_html(show.name)}</a></li>")
+    items.push("<li><a href='/shows/{show.id}/headroom'>{direction.isolate(show.name)}</a></li>")
   }
 
   note: Html = match listing.next {
@@ -73,7 +73,7 @@ pub fn of_show(id: Str, show: Show, chosen: Text?, depth: Depth?) -> Html {
   set_headings = only_if(has_sets, "<th>Set</th><th>Clips in</th>")
   body: Html = """
     <a href="/">All shows</a>{way_back}{all_buses}
-    <h1>{names.join(subject, ": ")}</h1>
+    <h1>{direction.isolate_each(subject, ": ")}</h1>
     {verdict_line(verdict)}
     {lone_groups_line(headroom.lone_groups(show))}{only_if(has_sets, set_list(path, found.sets, depth))}
     <p>Levels are in dB, after each fader or trim. The clip point is {decibels.text(show.clip_point)} dB.
@@ -83,7 +83,7 @@ pub fn of_show(id: Str, show: Show, chosen: Text?, depth: Depth?) -> Html {
     <tbody>{lines}</tbody>
     </table></div>
     """
-  document(subject.map(name => names.for_title(name)).join(": "), body, has_sets)
+  document(subject.map(name => direction.isolate_in_title(name)).join(": "), body, has_sets)
 }
 
 fn address(path: Str, set: Text?, depth: Depth?) -> Text {
@@ -97,7 +97,7 @@ fn verdict_line(verdict: Verdict) -> Html {
   match verdict {
     :clips(buses) => {
       count = buses.size.with_noun("bus", "buses")
-      "<p class='verdict clips'>{count} will clip: {names.join(buses, ", ")}.</p>"
+      "<p class='verdict clips'>{count} will clip: {direction.isolate_each(buses, ", ")}.</p>"
     }
     :safe(least) =>
       "<p class='verdict'>No bus clips. The least headroom is {decibels.text(least)} dB.</p>"
@@ -108,14 +108,14 @@ fn verdict_line(verdict: Verdict) -> Html {
 fn lone_groups_line(groups: [Text]) -> Html {
   if groups.is_empty() { return "" }
   count = groups.size.with_noun("group has", "groups have")
-  "<p class='warning'>{count} only one channel: {names.join(groups, ", ")}. Check the spelling.</p>"
+  "<p class='warning'>{count} only one channel: {direction.isolate_each(groups, ", ")}. Check the spelling.</p>"
 }
 
 fn set_list(path: Str, sets: [SetReading], depth: Depth?) -> Html {
   var items = List<Html>()
   for set in sets {
     least = if set.headroom is some(left) { "{decibels.text(left)} dB of headroom, " } else { "" }
-    link: Html = "<a href='{address(path, set.name, depth)}'>{names.as_html(set.name)}</a>"
+    link: Html = "<a href='{address(path, set.name, depth)}'>{direction.isolate(set.name)}</a>"
     reading: Html = "<span>: {least}</span><span class='status'>{set.status.label}</span>"
     items.push("<li class='set {set.status.name}'>{link}{reading}</li>")
   }
@@ -125,10 +125,11 @@ fn set_list(path: Str, sets: [SetReading], depth: Depth?) -> Html {
 
 fn bus_line(row: Row, has_sets: Bool) -> Html {
   reading = row.reading
-  (worst, clips_in) = (names.as_html(row.set else ""), names.join(row.clips_in, ", "))
+  (worst, clips_in) =
+    (direction.isolate(row.set else ""), direction.isolate_each(row.clips_in, ", "))
   set_cells = only_if(has_sets, "<td>{worst}</td><td>{clips_in}</td>")
   """
-    <tr class="bus {reading.status.name}"><th scope="row">{indent(row.above.size)}{names.as_html(row.name)}{folding.suffix(row)}</th>
+    <tr class="bus {reading.status.name}"><th scope="row">{indent(row.above.size)}{direction.isolate(row.name)}{folding.suffix(row)}</th>
     <td></td><td>{decibels.text(row.trim)}</td><td>{number(reading.level)}</td><td>{number(reading.headroom)}</td><td>{reading.status.label}</td>{set_cells}</tr>
     """
 }
@@ -136,12 +137,12 @@ fn bus_line(row: Row, has_sets: Bool) -> Html {
 fn channel_line(channel: Channel, depth: Int, has_sets: Bool) -> Html {
   set_cells = only_if(has_sets, "<td></td><td></td>")
   notes: Html = match channel.group {
-    some(group) => "{only_if(channel.muted, "Muted. ")}Group: {names.as_html(group)}"
+    some(group) => "{only_if(channel.muted, "Muted. ")}Group: {direction.isolate(group)}"
     none => only_if(channel.muted, "Muted")
   }
 
   """
-    <tr class="channel"><th scope="row">{indent(depth)}{names.as_html(channel.name)}</th>
+    <tr class="channel"><th scope="row">{indent(depth)}{direction.isolate(channel.name)}</th>
     <td>{decibels.text(channel.peak)}</td><td>{decibels.text(channel.fader)}</td><td>{number(levels.of_channel(channel))}</td><td></td><td>{notes}</td>{set_cells}</tr>
     """
 }

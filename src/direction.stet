@@ -3,21 +3,21 @@
 import markup
 
 // ASCII never runs from right to left, so it needs no isolation.
-pub fn as_html(name: Str) -> Html {
+pub fn isolate(name: Str) -> Html {
   shown = contained(name)
   if shown.is_ascii() { "{shown}" } else { "<bdi>{shown}</bdi>" }
 }
 
 // A title can't hold markup, so this uses the two characters that <bdi> stands for.
-pub fn for_title(name: Str) -> Text {
+pub fn isolate_in_title(name: Str) -> Text {
   shown = contained(name)
   if shown.is_ascii() { shown } else { "\u{2068}{shown}\u{2069}" }
 }
 
-pub fn join(names: [Text], separator: Str) -> Html {
+pub fn isolate_each(names: [Text], separator: Str) -> Html {
   var pieces = List<Html>()
   for at, name in names {
-    pieces.push(if at == 0 { as_html(name) } else { "{separator}{as_html(name)}" })
+    pieces.push(if at == 0 { isolate(name) } else { "{separator}{isolate(name)}" })
   }
 
   "{pieces}"
