@@ -5,7 +5,7 @@ import server/scenarios { anonymous }
 import ./client { get, holds, save }
 import ./layout
 import ./main { with_server }
-import ./readers { links_of }
+import ./readers { file_name, links_of, sheet_cells }
 import ./samples { gig, master_with }
 
 // The first name is Hebrew, so from left to right its last letter comes first.
@@ -33,6 +33,22 @@ test "a bus's name doesn't reverse the rest of the verdict" with scenarios {
       + `{"name":"Keys","channels":[{"name":"Synth","peak":100}]}]`
     page = get("{save(gig(master_with("", `,"trim":-2000,"buses":` + buses)))}/headroom")
     expect layout.lines_of(page.body)[3] == "2 buses will clip: Drums, Keys."
+  })
+}
+
+test "the sheet and the JSON keep a character that steers direction, and a file's name doesn't"
+    with scenarios {
+  with_server(() => {
+    drums = `,"trim":-2000,"buses":[{"name":"Drums\u202e","buses":[`
+      + `{"name":"Kick","channels":[{"name":"Mic","peak":100}]}]}]`
+    report = "{save(gig(master_with("", drums), [`{"name":"Rock\u202e"}`]))}/headroom"
+
+    sheet = get("{report}.csv?set=Rock%E2%80%AE&depth=2")
+    expect file_name(sheet) == "Gig - Rock_ headroom.csv"
+    expect sheet_cells(sheet).map(row => row[0])
+      == ["Bus (Rock\u{202e} only)", "Master", "Drums\u{202e} (+1)"]
+    expect get("{report}.json").text_at("buses.1.name") == "Drums\u{202e}"
+    expect get(report).body.contains(">2 buses will clip: Drums, Kick.<")
   })
 }
 

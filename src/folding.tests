@@ -10,7 +10,7 @@ import ./modeled {
   expect_sheet_as_modeled,
 }
 import ./readers { block_with, is_all_red, link_named, links_of, page_rows, sheet_rows }
-import ./samples { arena, gig, house }
+import ./samples { arena, gig, house, master_with, two_bands }
 
 const deep_rig = """
   \{"name": "Master", "trim": -300,
@@ -46,6 +46,13 @@ test "a depth is a whole number from 1 to 16, and the JSON takes no notice of it
       expect_field_refused(get("{report}.csv?depth={depth}"), "depth")
       expect get("{report}.json?depth={depth}").body == full
     }
+  })
+}
+
+test "a bad depth comes before an unknown set or show" with scenarios {
+  with_server(() => {
+    expect_field_refused(get("{save(two_bands)}/headroom.csv?set=Punk&depth=0"), "depth")
+    expect_field_refused(get("/shows/unknown/headroom?depth=0"), "depth")
   })
 }
 
@@ -100,6 +107,19 @@ test "a short sheet's line isn't safe if a bus that's folded into it clips" with
     loud_drums = "{save(gig(deep_rig, [loud_tom, house, loud_snare]))}/headroom.csv?depth=2"
     expect sheet_rows(get(loud_drums))[2]
       == "Drums (+4)|Master|-2.00|0.75|0.00|-0.75|CLIPS|Rock|Solo, Rock"
+  })
+}
+
+test "a folded bus's clip marks only its own line, even if buses share their names" with scenarios {
+  with_server(() => {
+    bands = `,"trim":-1000,"buses":[`
+      + `{"name":"Band","trim":-600,"buses":[{"name":"Kit","channels":[{"name":"Mic","peak":100}]}]},`
+      + `{"name":"Band","buses":[{"name":"Kit","channels":[{"name":"Mic","peak":-500}]}]}]`
+    expect sheet_rows(get("{save(gig(master_with("", bands)))}/headroom.csv?depth=2"))[1..] == [
+      "Master||-10.00|-11.99|0.00|11.99|OK",
+      "Band (+1)|Master|-6.00|-5.00|0.00|5.00|CLIPS",
+      "Band (+1)|Master|0.00|-5.00|0.00|5.00|OK",
+    ]
   })
 }
 

@@ -233,6 +233,20 @@ test "a group isn't lone if its other channel is muted, or on another bus" with 
   })
 }
 
+test "a set that mutes one of a pair doesn't make its group lone" with scenarios {
+  with_server(() => {
+    kicks = `{"name":"In","peak":-500,"group":"kick"},{"name":"Out","peak":-500,"group":"kick"}`
+    solo = `{"name":"Solo","channels":[{"name":"Out","muted":true}]}`
+    path = save(gig(master_with(kicks), [solo, `{"name":"Same","channels":[{"name":"In"}]}`]))
+
+    one = get("{path}/headroom.json?set=Solo")
+    expect one.int_at("buses.0.level") == -500 and one.json_at("lone_groups") == "[]"
+
+    both = get("{path}/headroom.json?set=Same")
+    expect both.int_at("buses.0.level") == 102 and both.text_at("buses.0.status") == "clips"
+  })
+}
+
 test "lone groups are named as typed and in the page's order, even if they're muted"
     with scenarios {
   with_server(() => {

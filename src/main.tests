@@ -4,6 +4,7 @@
 import tasks
 import server/fakes { FakeSignal }
 import server/scenarios
+import ./client { get }
 
 pub fn with_server(scenario: fn()) { scenarios.run(main, scenario) }
 
@@ -25,4 +26,8 @@ pub fn run_for_one_request(stop_at: Duration, method: Str, path: Str, body: Str)
 
     answer
   }
+}
+
+test "the server says that it's ready" with scenarios {
+  with_server(() => { expect get("/healthz").status() == 200 })
 }

@@ -28,6 +28,13 @@ test "a missing peak, a misspelled field or a bad name is refused" with scenario
   })
 }
 
+test "an ignored character counts toward the 80 of a group's name" with scenarios {
+  with_server(() => {
+    grouped = two_bands.replace("-500", "-500, \"group\": \"{"k".repeat(80)}\u{200b}\"")
+    expect_show_refused(grouped, "master.channels[0].group")
+  })
+}
+
 test "a level is a whole number of hundredths, within 200 dB of zero" with scenarios {
   with_server(() => {
     expect post(gig(master_with(`{"name":"Kick","peak":20000,"fader":-20000}`))).status() == 201
@@ -59,6 +66,12 @@ test "a clip point or a trim with a decimal point is refused" with scenarios {
       post(gig(master_with("", `,"buses":[{"name":"Band","trim":-0.0}]`))),
       "master.buses[0].trim",
     )
+  })
+}
+
+test "a number with an exponent is refused, even if it's whole" with scenarios {
+  with_server(() => {
+    expect_show_refused(two_bands.replace("-500", "-5e2"), "master.channels[0].peak")
   })
 }
 
@@ -244,6 +257,20 @@ test "a repeated change or set is refused, at the later name" with scenarios {
   })
 }
 
+test "a decimal point is blamed first, and then each set in turn, its channels before its buses"
+    with scenarios {
+  with_server(() => {
+    master = master_with(`{"name":"Vocal","peak":-500}`)
+    unclear = `{"name":"A","buses":[{"name":"Nope","trim":0}],"channels":[{"name":"Nope"}]}`
+    show = gig(master, [unclear, `{"name":"A"}`])
+    expect_show_refused(show, "sets[0].channels[0].name")
+
+    no_channels = show.replace(`[{"name":"Nope"}]`, "[]")
+    expect_show_refused(no_channels, "sets[0].buses[0].name")
+    expect_show_refused(no_channels.replace("-500", "-500.0"), "master.channels[0].peak")
+  })
+}
+
 test "a request that names one set doesn't delete or replace the show" with scenarios {
   with_server(() => {
     path = save(two_bands)
@@ -317,5 +344,16 @@ test "a parameter needs no name to be refused, but a bare ? isn't one" with scen
 
     expect anonymous().put("{path}?", club).status() == 204 and holds(path, club)
     expect anonymous().delete("{path}?&").status() == 204
+  })
+}
+
+test "a write is refused for its size, then its query, then its body, and then an unknown id"
+    with scenarios {
+  with_server(() => {
+    path = save(two_bands)
+    expect anonymous().put("{path}?set=Rock", two_bands.pad_end(2_100_000)).status() == 413
+    expect_field_refused(anonymous().delete("{path}?depth=2&set=Rock"), "depth")
+    expect_field_refused(anonymous().put("/shows/unknown?set=Rock", `{"name":"X"}`), "set")
+    expect_field_refused(anonymous().put("/shows/unknown", `{"name":"X"}`), "master")
   })
 }

@@ -5,13 +5,23 @@ import tasks
 import server/scenarios { anonymous, power_loss, set_disk_fault, start }
 import ./client { all_reports, get, holds, post, save }
 import ./main { run_for_one_request, with_server }
-import ./samples { arena, club, duo, festival, gig, gig_rig, house, jazz, nested_bus, rock }
+import ./samples {
+  arena, club, duo, festival, gig, gig_rig, house, jazz, nested_bus, rock, two_bands,
+}
 
 test "each saved show gets an id of its own" with scenarios {
   with_server(() => {
     (first, second) = (post(festival), post(festival))
     expect first.status() == 201 and second.status() == 201
     expect first.text_at("id") != second.text_at("id")
+  })
+}
+
+test "saving and fetching a show take no notice of a set in the query" with scenarios {
+  with_server(() => {
+    reply = anonymous().post("/shows?set=Rock", two_bands)
+    expect reply.status() == 201
+    expect holds("/shows/{reply.text_at("id")}?set=Rock", two_bands)
   })
 }
 
