@@ -5,8 +5,9 @@ import ./folding { Depth }
 import ./headroom { Row, SetReading, Verdict }
 import ./levels
 import ./direction
-import ./rig { Channel, Show }
+import ./rig { Channel }
 import ./shows { Listing }
+import ./subject { Subject }
 
 const style: Html = embed "style.html"
 
@@ -44,16 +45,16 @@ pub fn of_listing(listing: Listing) -> Html {
   document("Shows", "<h1>Shows</h1><ul>{items}</ul>{note}")
 }
 
-// `chosen` names the set, if this is the page of one set and not of the whole show.
-pub fn of_show(id: Str, show: Show, chosen: Text?, depth: Depth?) -> Html {
+pub fn of_show(id: Str, subject: Subject, depth: Depth?) -> Html {
   claim never panics except ["deep recursion"]
   claim terminates
-  claim before verdict_line(verdict) { headroom.is_verdict_of(verdict, show) }
+  claim before verdict_line(verdict) { headroom.is_verdict_of(verdict, subject.show) }
   claim verdict_line called
-  claim before lone_groups_line(groups) { headroom.are_lone_groups_of(groups, show) }
+  claim before lone_groups_line(groups) { headroom.are_lone_groups_of(groups, subject.show) }
   claim lone_groups_line called
-  claim before set_list(_, readings, _) { headroom.are_set_readings_of(readings, show) }
+  claim before set_list(_, readings, _) { headroom.are_set_readings_of(readings, subject.show) }
 
+  show = subject.show
   found = headroom.table_of(show)
   verdict = headroom.verdict(found.rows, show)
   has_sets = not show.sets.is_empty()
@@ -65,7 +66,7 @@ pub fn of_show(id: Str, show: Show, chosen: Text?, depth: Depth?) -> Html {
     }
   }
 
-  subject: List<Text> = if chosen is some(name) { [show.name, name] } else { [show.name] }
+  chosen = subject.set_name()
   path = "/shows/{id}/headroom"
   way_back =
     only_if(chosen is not none, " · <a href='{address(path, none, depth)}'>The whole show</a>")
@@ -73,7 +74,7 @@ pub fn of_show(id: Str, show: Show, chosen: Text?, depth: Depth?) -> Html {
   set_headings = only_if(has_sets, "<th>Set</th><th>Clips in</th>")
   body: Html = """
     <a href="/">All shows</a>{way_back}{all_buses}
-    <h1>{direction.isolate_each(subject, ": ")}</h1>
+    <h1>{direction.isolate_each(subject.names(), ": ")}</h1>
     {verdict_line(verdict)}
     {lone_groups_line(headroom.lone_groups(show))}{only_if(has_sets, set_list(path, found.sets, depth))}
     <p>Levels are in dB, after each fader or trim. The clip point is {decibels.text(show.clip_point)} dB.
@@ -83,7 +84,7 @@ pub fn of_show(id: Str, show: Show, chosen: Text?, depth: Depth?) -> Html {
     <tbody>{lines}</tbody>
     </table></div>
     """
-  document(subject.map(name => direction.isolate_in_title(name)).join(": "), body, has_sets)
+  document(subject.names().map(name => direction.isolate_in_title(name)).join(": "), body, has_sets)
 }
 
 fn address(path: Str, set: Text?, depth: Depth?) -> Text {

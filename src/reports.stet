@@ -3,7 +3,6 @@ import error
 import json { Json }
 import server/http { Anyone, Request, Response }
 import server/page
-import server/sheets
 import server/verbs { Verbs }
 import ./folding { Depth }
 import ./headroom { SetReading, Status }
@@ -12,6 +11,7 @@ import ./rig { Show }
 import ./sheet
 import ./shows
 import ./state { State, database }
+import ./subject { Subject }
 
 pub fn add_routes(edit router: http.Router<()>) {
   router.read("GET /", front_page)
@@ -32,16 +32,13 @@ Choice is http.Query { null_is_none = false }
 data Detail { depth: Depth? = none }
 Detail is http.Query { null_is_none = false }
 
-// Returns the show, with only the chosen set if there is one.
-fn chosen_show(state: State, id: Str, choice: Choice) -> Show {
-  show = error.found(state.shows.get(id))
-  name = choice.set else return show
-  Show { ..show, sets: [error.found(show.sets.first_where(set => set.name == name))] }
+fn subject_of(state: State, id: Str, choice: Choice) -> Subject {
+  error.found(Subject.of(error.found(state.shows.get(id)), choice.set))
 }
 
 fn as_page(_: Anyone, request: Request, id: Str, choice: Choice, detail: Detail) -> Response {
   database.read(request, state => {
-    page.html(200, pages.of_show(id, chosen_show(state, id, choice), choice.set, detail.depth))
+    page.html(200, pages.of_show(id, subject_of(state, id, choice), detail.depth))
   })
 }
 
@@ -92,13 +89,9 @@ fn report_of(show: Show) -> Report {
 }
 
 fn as_json(_: Anyone, request: Request, id: Str, choice: Choice) -> Report {
-  database.read(request, state => report_of(chosen_show(state, id, choice)))
+  database.read(request, state => report_of(subject_of(state, id, choice).show))
 }
 
 fn as_sheet(_: Anyone, request: Request, id: Str, choice: Choice, detail: Detail) -> Response {
-  database.read(request, state => {
-    show = chosen_show(state, id, choice)
-    subject = if choice.set is some(name) { "{show.name} - {name}" } else { "{show.name}" }
-    sheets.download("{subject} headroom.csv", sheet.of_show(show, choice.set, detail.depth))
-  })
+  database.read(request, state => sheet.download(subject_of(state, id, choice), detail.depth))
 }

@@ -1,17 +1,32 @@
 // The table to tape beside the desk, with a row for each bus that's listed.
 import csv
+import server/http { Response }
+import server/sheets
 import ./decibels
 import ./folding { Depth }
 import ./headroom
-import ./rig { Show }
+import ./subject { Subject }
+
+pub fn download(subject: Subject, depth: Depth?) -> Response {
+  sheets.download(file_name(subject), of_show(subject, depth))
+}
+
+// One set's sheet says so in its file name and in its first heading, so that it can't pass for the
+// whole show's, on a disk or on paper.
+fn file_name(subject: Subject) -> Text { "{subject.names().join(" - ")} headroom.csv" }
+
+fn first_heading(subject: Subject) -> Text {
+  if subject.set_name() is some(name) { "Bus ({name} only)" } else { "Bus" }
+}
 
 // A silent bus's numbers are left empty, so that a spreadsheet doesn't take them for zero.
 fn number_cell(hundredths: Int?) -> Text { decibels.text(hundredths else return "") }
 
-// `chosen` names the set, if this is the sheet of one set and not of the whole show.
-pub fn of_show(show: Show, chosen: Text?, depth: Depth?) -> csv.Writer {
+fn of_show(subject: Subject, depth: Depth?) -> csv.Writer {
   claim never panics except ["deep recursion"]
   claim terminates
+
+  show = subject.show
 
   // Names are :words, so that a spreadsheet takes none for a formula, a number or a date.
   formats: List<csv.ColumnFormat> = [
@@ -29,9 +44,8 @@ pub fn of_show(show: Show, chosen: Text?, depth: Depth?) -> csv.Writer {
 
   // The last two columns are only for a show that has sets.
   width = if show.sets.is_empty() { 7 } else { 9 }
-  first_heading: Text = if chosen is some(name) { "Bus ({name} only)" } else { "Bus" }
   headings: List<Text> = [
-    first_heading,
+    first_heading(subject),
     "Feeds into",
     "Trim (dB)",
     "Level (dB)",
