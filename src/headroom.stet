@@ -53,8 +53,7 @@ fn status_of(headroom: Int?) -> Status {
 }
 
 // One bus in a show's table. `above` names the buses that it goes through, from the master down.
-// `set` is its worst set, which its trim, channels and reading are from. `folded` counts the
-// buses that a short table has folded into it.
+// `set` is its worst set, which its trim, channels and reading are from.
 pub data Row {
   name: Text,
   above: List<Text>,
@@ -63,7 +62,6 @@ pub data Row {
   reading: Reading,
   set: Text? = none,
   clips_in: List<Text> = [],
-  folded: Int = 0,
 }
 
 // A bus, and the names of those that it goes through, from the master down.

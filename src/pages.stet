@@ -1,8 +1,8 @@
 // The HTML of the list of shows, and of each show's bus tree. Every name goes through `direction`.
 import markup
 import ./decibels
-import ./folding { Depth }
-import ./headroom { Row, SetReading, Verdict }
+import ./folding { Depth, Line }
+import ./headroom { SetReading, Verdict }
 import ./levels
 import ./direction
 import ./rig { Channel }
@@ -58,11 +58,11 @@ pub fn of_show(id: Str, subject: Subject, depth: Depth?) -> Html {
   found = headroom.table_of(show)
   verdict = headroom.verdict(found.rows, show)
   has_sets = not show.sets.is_empty()
-  var lines = List<Html>()
-  for row in folding.fold(found.rows, depth, show.sets) {
-    lines.push(bus_line(row, has_sets))
-    for channel in row.channels {
-      lines.push(channel_line(channel, row.above.size + 1, has_sets))
+  var rows = List<Html>()
+  for line in folding.fold(found.rows, depth, show.sets) {
+    rows.push(bus_row(line, has_sets))
+    for channel in line.channels {
+      rows.push(channel_row(channel, line.above.size + 1, has_sets))
     }
   }
 
@@ -81,7 +81,7 @@ pub fn of_show(id: Str, subject: Subject, depth: Depth?) -> Html {
     <a href="{address("{path}.csv", chosen, depth)}">Download the table</a></p>
     <div class="scroll"><table>
     <thead><tr><th>Bus or channel</th><th>Peak</th><th>Fader or trim</th><th>Level</th><th>Headroom</th><th>Status</th>{set_headings}</tr></thead>
-    <tbody>{lines}</tbody>
+    <tbody>{rows}</tbody>
     </table></div>
     """
   document(subject.names().map(name => direction.isolate_in_title(name)).join(": "), body, has_sets)
@@ -124,18 +124,17 @@ fn set_list(path: Str, sets: [SetReading], depth: Depth?) -> Html {
   "<ul class='sets'>{items}</ul>"
 }
 
-fn bus_line(row: Row, has_sets: Bool) -> Html {
-  reading = row.reading
+fn bus_row(line: Line, has_sets: Bool) -> Html {
   (worst, clips_in) =
-    (direction.isolate(row.set else ""), direction.isolate_each(row.clips_in, ", "))
+    (direction.isolate(line.set else ""), direction.isolate_each(line.clips_in, ", "))
   set_cells = only_if(has_sets, "<td>{worst}</td><td>{clips_in}</td>")
   """
-    <tr class="bus {reading.status.name}"><th scope="row">{indent(row.above.size)}{direction.isolate(row.name)}{folding.suffix(row)}</th>
-    <td></td><td>{decibels.text(row.trim)}</td><td>{number(reading.level)}</td><td>{number(reading.headroom)}</td><td>{reading.status.label}</td>{set_cells}</tr>
+    <tr class="bus {line.status.name}"><th scope="row">{indent(line.above.size)}{direction.isolate(line.name)}{line.suffix()}</th>
+    <td></td><td>{decibels.text(line.trim)}</td><td>{number(line.level)}</td><td>{number(line.headroom)}</td><td>{line.status.label}</td>{set_cells}</tr>
     """
 }
 
-fn channel_line(channel: Channel, depth: Int, has_sets: Bool) -> Html {
+fn channel_row(channel: Channel, depth: Int, has_sets: Bool) -> Html {
   set_cells = only_if(has_sets, "<td></td><td></td>")
   notes: Html = match channel.group {
     some(group) => "{only_if(channel.muted, "Muted. ")}Group: {direction.isolate(group)}"

@@ -56,17 +56,17 @@ fn of_show(subject: Subject, depth: Depth?) -> csv.Writer {
     "Clips in",
   ]
   sheet.write_row(headings[..width])
-  for row in folding.fold(headroom.table_of(show).rows, depth, show.sets) {
+  for line in folding.fold(headroom.table_of(show).rows, depth, show.sets) {
     cells: List<Text> = [
-      row.name + folding.suffix(row),
-      row.above.reversed().join(" > "),
-      decibels.text(row.trim),
-      number_cell(row.reading.level),
+      line.name + line.suffix(),
+      line.above.reversed().join(" > "),
+      decibels.text(line.trim),
+      number_cell(line.level),
       decibels.text(show.clip_point),
-      number_cell(row.reading.headroom),
-      row.reading.status.label,
-      row.set else "",
-      row.clips_in.join(", "),
+      number_cell(line.headroom),
+      line.status.label,
+      line.set else "",
+      line.clips_in.join(", "),
     ]
     sheet.write_row(cells[..width])
   }
