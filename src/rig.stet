@@ -90,3 +90,5 @@ pub data Show { name: Name, clip_point: Setting = 0, master: Bus, sets: BandSets
     master.depth() <= 16, "must have buses at most 16 deep"
 
 pub Show is Json
+
+pub fn Show.has_sets(self) -> Bool { not @sets.is_empty() }

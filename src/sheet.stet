@@ -3,9 +3,23 @@ import csv
 import server/http { Response }
 import server/sheets
 import ./decibels
-import ./folding { Depth }
+import ./folding { Depth, Line }
 import ./headroom
 import ./subject { Subject }
+
+// The columns, in order. Names are :words, so that a spreadsheet takes none for a formula, a number
+// or a date.
+table Column | title: Str        | format: csv.ColumnFormat | needs_sets: Bool {
+  bus        | "Bus"             | :words                   | false
+  feeds_into | "Feeds into"      | :words                   | false
+  trim       | "Trim (dB)"       | :general                 | false
+  level      | "Level (dB)"      | :general                 | false
+  clip_point | "Clip point (dB)" | :general                 | false
+  headroom   | "Headroom (dB)"   | :general                 | false
+  status     | "Status"          | :general                 | false
+  set        | "Set"             | :words                   | true
+  clips_in   | "Clips in"        | :words                   | true
+}
 
 pub fn download(subject: Subject, depth: Depth?) -> Response {
   sheets.download(file_name(subject), of_show(subject, depth))
@@ -15,61 +29,39 @@ pub fn download(subject: Subject, depth: Depth?) -> Response {
 // whole show's, on a disk or on paper.
 fn file_name(subject: Subject) -> Text { "{subject.names().join(" - ")} headroom.csv" }
 
-fn first_heading(subject: Subject) -> Text {
-  if subject.set_name() is some(name) { "Bus ({name} only)" } else { "Bus" }
+fn heading(column: Column, subject: Subject) -> Text {
+  if column is :bus and subject.set_name() is some(name) { return "{column.title} ({name} only)" }
+  column.title
 }
-
-// A silent bus's numbers are left empty, so that a spreadsheet doesn't take them for zero.
-fn number_cell(hundredths: Int?) -> Text { decibels.text(hundredths else return "") }
 
 fn of_show(subject: Subject, depth: Depth?) -> csv.Writer {
   claim never panics except ["deep recursion"]
   claim terminates
 
   show = subject.show
-
-  // Names are :words, so that a spreadsheet takes none for a formula, a number or a date.
-  formats: List<csv.ColumnFormat> = [
-    :words,
-    :words,
-    :general,
-    :general,
-    :general,
-    :general,
-    :general,
-    :words,
-    :words,
-  ]
-  var sheet = csv.Writer.for_people(',', formats)
-
-  // The last two columns are only for a show that has sets.
-  width = if show.sets.is_empty() { 7 } else { 9 }
-  headings: List<Text> = [
-    first_heading(subject),
-    "Feeds into",
-    "Trim (dB)",
-    "Level (dB)",
-    "Clip point (dB)",
-    "Headroom (dB)",
-    "Status",
-    "Set",
-    "Clips in",
-  ]
-  sheet.write_row(headings[..width])
+  columns = Column.all.filter(column => show.has_sets() or not column.needs_sets)
+  var sheet = csv.Writer.for_people(',', columns.map(column => column.format))
+  sheet.write_row(columns.map(column => heading(column, subject)))
   for line in folding.fold(headroom.table_of(show).rows, depth, show.sets) {
-    cells: List<Text> = [
-      line.name + line.suffix(),
-      line.above.reversed().join(" > "),
-      decibels.text(line.trim),
-      number_cell(line.level),
-      decibels.text(show.clip_point),
-      number_cell(line.headroom),
-      line.status.label,
-      line.set else "",
-      line.clips_in.join(", "),
-    ]
-    sheet.write_row(cells[..width])
+    sheet.write_row(columns.map(column => cell(column, line, show.clip_point)))
   }
 
   sheet
 }
+
+fn cell(column: Column, line: Line, clip_point: Int) -> Text {
+  match column {
+    :bus => line.name + line.suffix()
+    :feeds_into => line.above.reversed().join(" > ")
+    :trim => decibels.text(line.trim)
+    :level => number_cell(line.level)
+    :clip_point => decibels.text(clip_point)
+    :headroom => number_cell(line.headroom)
+    :status => line.status.label
+    :set => line.set else ""
+    :clips_in => line.clips_in.join(", ")
+  }
+}
+
+// A silent bus's numbers are left empty, so that a spreadsheet doesn't take them for zero.
+fn number_cell(hundredths: Int?) -> Text { decibels.text(hundredths else return "") }
