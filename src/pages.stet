@@ -1,26 +1,25 @@
 // The HTML of the list of shows, and of each show's bus tree. Every name goes through `direction`.
 import markup
 import ./decibels
-import ./folding { Depth, Line }
-import ./headroom { SetReading, Verdict }
-import ./levels
 import ./direction
-import ./rig { Channel }
+import ./folding { Depth }
+import ./headroom { SetReading, Verdict }
+import ./page_table
 import ./shows { Listing }
 import ./subject { Subject }
 
+// Both of these pick some of the table's columns by their places, as page_table.stet explains.
 const style: Html = embed "style.html"
-
 const set_style: Html = embed "set_style.html"
 
-fn document(title: Str, body: Html, has_sets: Bool = false) -> Html {
+fn document(title: Str, body: Html, more_style: Html = "") -> Html {
   """
     <!doctype html>
     <html lang="en">
     <meta charset="utf-8">
     <meta name="viewport" content="width=device-width, initial-scale=1">
     <title>{title}</title>
-    {style}{only_if(has_sets, set_style)}
+    {style}{more_style}
     {body}
     </html>
     """
@@ -57,34 +56,26 @@ pub fn of_show(id: Str, subject: Subject, depth: Depth?) -> Html {
   show = subject.show
   found = headroom.table_of(show)
   verdict = headroom.verdict(found.rows, show)
-  has_sets = not show.sets.is_empty()
-  var rows = List<Html>()
-  for line in folding.fold(found.rows, depth, show.sets) {
-    rows.push(bus_row(line, has_sets))
-    for channel in line.channels {
-      rows.push(channel_row(channel, line.above.size + 1, has_sets))
-    }
-  }
-
+  lines = folding.fold(found.rows, depth, show.sets)
   chosen = subject.set_name()
   path = "/shows/{id}/headroom"
   way_back =
     only_if(chosen is not none, " · <a href='{address(path, none, depth)}'>The whole show</a>")
   all_buses = only_if(depth is not none, " · <a href='{address(path, chosen, none)}'>All buses</a>")
-  set_headings = only_if(has_sets, "<th>Set</th><th>Clips in</th>")
   body: Html = """
     <a href="/">All shows</a>{way_back}{all_buses}
     <h1>{direction.isolate_each(subject.names(), ": ")}</h1>
     {verdict_line(verdict)}
-    {lone_groups_line(headroom.lone_groups(show))}{only_if(has_sets, set_list(path, found.sets, depth))}
+    {lone_groups_line(headroom.lone_groups(show))}{set_list(path, found.sets, depth)}
     <p>Levels are in dB, after each fader or trim. The clip point is {decibels.text(show.clip_point)} dB.
     <a href="{address("{path}.csv", chosen, depth)}">Download the table</a></p>
-    <div class="scroll"><table>
-    <thead><tr><th>Bus or channel</th><th>Peak</th><th>Fader or trim</th><th>Level</th><th>Headroom</th><th>Status</th>{set_headings}</tr></thead>
-    <tbody>{rows}</tbody>
-    </table></div>
+    {page_table.of_lines(lines, show)}
     """
-  document(subject.names().map(name => direction.isolate_in_title(name)).join(": "), body, has_sets)
+  document(
+    subject.names().map(name => direction.isolate_in_title(name)).join(": "),
+    body,
+    only_if(show.has_sets(), set_style),
+  )
 }
 
 fn address(path: Str, set: Text?, depth: Depth?) -> Text {
@@ -113,6 +104,7 @@ fn lone_groups_line(groups: [Text]) -> Html {
 }
 
 fn set_list(path: Str, sets: [SetReading], depth: Depth?) -> Html {
+  if sets.is_empty() { return "" }
   var items = List<Html>()
   for set in sets {
     least = if set.headroom is some(left) { "{decibels.text(left)} dB of headroom, " } else { "" }
@@ -123,33 +115,3 @@ fn set_list(path: Str, sets: [SetReading], depth: Depth?) -> Html {
 
   "<ul class='sets'>{items}</ul>"
 }
-
-fn bus_row(line: Line, has_sets: Bool) -> Html {
-  (worst, clips_in) =
-    (direction.isolate(line.set else ""), direction.isolate_each(line.clips_in, ", "))
-  set_cells = only_if(has_sets, "<td>{worst}</td><td>{clips_in}</td>")
-  """
-    <tr class="bus {line.status.name}"><th scope="row">{indent(line.above.size)}{direction.isolate(line.name)}{line.suffix()}</th>
-    <td></td><td>{decibels.text(line.trim)}</td><td>{number(line.level)}</td><td>{number(line.headroom)}</td><td>{line.status.label}</td>{set_cells}</tr>
-    """
-}
-
-fn channel_row(channel: Channel, depth: Int, has_sets: Bool) -> Html {
-  set_cells = only_if(has_sets, "<td></td><td></td>")
-  notes: Html = match channel.group {
-    some(group) => "{only_if(channel.muted, "Muted. ")}Group: {direction.isolate(group)}"
-    none => only_if(channel.muted, "Muted")
-  }
-
-  """
-    <tr class="channel"><th scope="row">{indent(depth)}{direction.isolate(channel.name)}</th>
-    <td>{decibels.text(channel.peak)}</td><td>{decibels.text(channel.fader)}</td><td>{number(levels.of_channel(channel))}</td><td></td><td>{notes}</td>{set_cells}</tr>
-    """
-}
-
-fn indent(depth: Int) -> List<Html> {
-  step: Html = "<span class='step'></span>"
-  List.filled(depth, step)
-}
-
-fn number(hundredths: Int?) -> Text { decibels.text(hundredths else return "–") }
