@@ -51,38 +51,61 @@ pub fn of_show(id: Str, subject: Subject, depth: Depth?) -> Html {
   claim verdict_line called
   claim before lone_groups_line(groups) { headroom.are_lone_groups_of(groups, subject.show) }
   claim lone_groups_line called
-  claim before set_list(_, readings, _) { headroom.are_set_readings_of(readings, subject.show) }
+  claim before set_list(_, readings) { headroom.are_set_readings_of(readings, subject.show) }
 
   show = subject.show
   found = headroom.table_of(show)
   verdict = headroom.verdict(found.rows, show)
-  lines = folding.fold(found.rows, depth, show.sets)
-  chosen = subject.set_name()
-  path = "/shows/{id}/headroom"
-  way_back =
-    only_if(chosen is not none, " · <a href='{address(path, none, depth)}'>The whole show</a>")
-  all_buses = only_if(depth is not none, " · <a href='{address(path, chosen, none)}'>All buses</a>")
+  view = View { id, set: subject.set_name(), depth }
   body: Html = """
-    <a href="/">All shows</a>{way_back}{all_buses}
+    {navigation(view)}
     <h1>{direction.isolate_each(subject.names(), ": ")}</h1>
     {verdict_line(verdict)}
-    {lone_groups_line(headroom.lone_groups(show))}{set_list(path, found.sets, depth)}
-    <p>Levels are in dB, after each fader or trim. The clip point is {decibels.text(show.clip_point)} dB.
-    <a href="{address("{path}.csv", chosen, depth)}">Download the table</a></p>
-    {page_table.of_lines(lines, show)}
+    {lone_groups_line(headroom.lone_groups(show))}{set_list(view, found.sets)}
+    {table_note(view, show.clip_point)}
+    {page_table.of_lines(folding.fold(found.rows, depth, show.sets), show)}
     """
-  document(
-    subject.names().map(name => direction.isolate_in_title(name)).join(": "),
-    body,
-    only_if(show.has_sets(), set_style),
-  )
+  document(title_of(subject), body, only_if(show.has_sets(), set_style))
 }
 
-fn address(path: Str, set: Text?, depth: Depth?) -> Text {
-  var query = List<Text>()
-  if set is some(name) { query.push("set={name.percent_encode()}") }
-  if depth is some(deepest) { query.push("depth={deepest}") }
-  if query.is_empty() { path } else { "{path}?{query.join("&")}" }
+fn title_of(subject: Subject) -> Text {
+  subject.names().map(name => direction.isolate_in_title(name)).join(": ")
+}
+
+// What a link to a show's page or sheet asks for. Each link keeps whatever it isn't there to
+// change.
+data View { id: Text, set: Text?, depth: Depth? }
+
+fn View.page_address(self) -> Text { "/shows/{@id}/headroom{@query()}" }
+fn View.sheet_address(self) -> Text { "/shows/{@id}/headroom.csv{@query()}" }
+
+fn View.query(self) -> Text {
+  var parameters = List<Text>()
+  if @set is some(name) { parameters.push("set={name.percent_encode()}") }
+  if @depth is some(deepest) { parameters.push("depth={deepest}") }
+  if parameters.is_empty() { "" } else { "?{parameters.join("&")}" }
+}
+
+fn link(view: View, text: Html) -> Html { "<a href='{view.page_address()}'>{text}</a>" }
+
+fn navigation(view: View) -> Html {
+  var links: Html = "<a href=\"/\">All shows</a>"
+  if view.set is not none {
+    links.add(" · {link(View { ..view, set: none }, "The whole show")}")
+  }
+
+  if view.depth is not none {
+    links.add(" · {link(View { ..view, depth: none }, "All buses")}")
+  }
+
+  links
+}
+
+fn table_note(view: View, clip_point: Int) -> Html {
+  """
+    <p>Levels are in dB, after each fader or trim. The clip point is {decibels.text(clip_point)} dB.
+    <a href="{view.sheet_address()}">Download the table</a></p>
+    """
 }
 
 fn verdict_line(verdict: Verdict) -> Html {
@@ -103,14 +126,14 @@ fn lone_groups_line(groups: [Text]) -> Html {
   "<p class='warning'>{count} only one channel: {direction.isolate_each(groups, ", ")}. Check the spelling.</p>"
 }
 
-fn set_list(path: Str, sets: [SetReading], depth: Depth?) -> Html {
+fn set_list(view: View, sets: [SetReading]) -> Html {
   if sets.is_empty() { return "" }
   var items = List<Html>()
   for set in sets {
     least = if set.headroom is some(left) { "{decibels.text(left)} dB of headroom, " } else { "" }
-    link: Html = "<a href='{address(path, set.name, depth)}'>{direction.isolate(set.name)}</a>"
+    name = link(View { ..view, set: set.name }, direction.isolate(set.name))
     reading: Html = "<span>: {least}</span><span class='status'>{set.status.label}</span>"
-    items.push("<li class='set {set.status.name}'>{link}{reading}</li>")
+    items.push("<li class='set {set.status.name}'>{name}{reading}</li>")
   }
 
   "<ul class='sets'>{items}</ul>"
