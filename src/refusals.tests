@@ -1,5 +1,4 @@
 // The shows and the writes that the server refuses, and the field that it blames for each.
-import json
 import random
 import server/scenarios { Reply, anonymous, power_loss, start }
 import ./client { all_reports, expect_field_refused, get, holds, post, save }

@@ -1,12 +1,11 @@
 // The routes that save, list, fetch and remove shows.
 import error
 import json { Json }
-import url
 import server/http { Anyone, Body, Created, Later, NoLimit, Reply, Request, Response }
 import server/rules
 import server/verbs { Verbs }
+import ./refusals { refuse_mistakes, refuse_query }
 import ./rig { Show }
-import ./sets
 import ./state { database }
 
 pub fn add_routes(edit router: http.Router<()>) {
@@ -48,20 +47,6 @@ fn fetch(_: Anyone, request: Request, id: Str) -> Response {
   })
 }
 
-// The server reads 6.0 as 6, which would turn a fader that's meant as 6 dB into 0.06 dB. The strict
-// reader refuses that. It runs second, so that other mistakes get the server's own answers.
-fn refuse_decimal_points(body: Body) {
-  // allow(mass-assignment): this copy of the show is thrown away.
-  _ = json.decode_strict<Show>(body.bytes) catch e {
-    fail e.copy_path_to(error.bad_request(e.reason_as_sentence()))
-  }
-}
-
-fn refuse_mistakes(show: Show, body: Body) {
-  refuse_decimal_points(body)
-  sets.refuse_unclear_names(show)
-}
-
 fn add(_: Anyone<NoLimit>, request: Request, show: Show, body: Body) -> Response {
   refuse_mistakes(show, body)
   database.write(request, rules.no_caller(), (state, tx) => {
@@ -69,15 +54,6 @@ fn add(_: Anyone<NoLimit>, request: Request, show: Show, body: Body) -> Response
     state.shows.insert(id, show)
     Created(Summary { id, name: show.name }).respond()
   })
-}
-
-// The server ignores a parameter that a route doesn't read, so `?set=Rock` would act on the whole
-// show, where its sender meant one set.
-fn refuse_query(request: Request) {
-  query = request.target().cut('?').1 else return
-  first = url.parse_query(query).first() else return
-  refusal = error.bad_request("isn't allowed, since this acts on the whole show")
-  fail error.with_field(refusal, first.name)
 }
 
 // The query is refused before the body is read, since the body may then be just a set.
