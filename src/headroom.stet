@@ -1,5 +1,5 @@
 // How far each bus of a show is below the clip point, in hundredths of a decibel.
-part headroom_proofs, worst_sets
+part headroom_proofs, worst_sets, worst_sets_proofs
 
 import json { Json }
 import ./groups { Keys }
