@@ -3,8 +3,8 @@
 import ./headroom { Reading, Row, Status }
 import ./rig { BandSet, Channel, Setting }
 
-// The master is at depth 1, and the buses that feed it are at 2.
-pub type Depth = Int where 1 <= it <= 16
+// How deep a short table goes, counting the master.
+pub type Depth = Int where 1 <= it <= rig.max_depth
 
 // A listed bus, and those that are folded into it. A line may have headroom and still clip, so it
 // holds no Reading, whose status would be that of the listed bus alone.

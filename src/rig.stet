@@ -81,13 +81,17 @@ pub data BandSet { name: Name, channels: List<ChannelChange> = [], buses: List<B
 
 pub type BandSets = List<BandSet> where it.size <= 30, "must have at most 30 sets"
 
+// The master is at depth 1, and the buses that feed it are at 2. A `where` can't interpolate, so
+// Show's message has this number written out.
+pub const max_depth = 16
+
 // The limits bound the work of a request. The one on channels also keeps every bus within
 // `decibels.max_rise` of its loudest input.
 pub data Show { name: Name, clip_point: Setting = 0, master: Bus, sets: BandSets = [] }
   where master.known_channel_count() is some(count) and count <= 4_000,
     "must have at most 4,000 channels",
     master.known_bus_count() is some(count) and count <= 1_000, "must have at most 1,000 buses",
-    master.depth() <= 16, "must have buses at most 16 deep"
+    master.depth() <= max_depth, "must have buses at most 16 deep"
 
 pub Show is Json
 
