@@ -20,6 +20,8 @@ fn is_ignored(char: Char) -> Bool {
     or char is '\u{fff9}'..='\u{fffc}'
 }
 
+// This is apart from `key` for the sake of `ignored_characters_change_no_key`. The prover can't see
+// into these steps, but it can see that two names give this function the same characters.
 fn key_of_visible(chars: [Char]) -> Text {
   claim not result.is_empty()
 
