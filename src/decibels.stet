@@ -90,7 +90,8 @@ pub fn rise_of(power: i128) -> Rise {
 // Writes hundredths as decibels, as in "-6.02".
 pub fn text(hundredths: Int) -> Text {
   sign = if hundredths < 0 { "-" } else { "" }
-  "{sign}{(hundredths / 100).abs()}.{(hundredths % 100).abs().zero_pad(2)}"
+  fraction = (hundredths % 100).abs()
+  "{sign}{(hundredths / 100).abs()}.{fraction / 10}{fraction % 10}"
 }
 
 // A power rounds to only one rise.

@@ -4,6 +4,8 @@ import markup
 
 // ASCII never runs from right to left, so it needs no isolation.
 pub fn isolate(name: Str) -> Html {
+  // Most names have nothing to leave out, and this saves copying them.
+  if name.bytes.all(byte => byte is ' '..='~') { return "{name}" }
   shown = contained(name)
   if shown.is_ascii() { "{shown}" } else { "<bdi>{shown}</bdi>" }
 }

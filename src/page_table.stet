@@ -22,11 +22,11 @@ table Column | title: Str      | needs_sets: Bool {
 pub fn of_lines(lines: [Line], show: Show) -> Html {
   columns = Column.all.filter(column => show.has_sets() or not column.needs_sets)
   headings: List<Html> = columns.map(column => "<th>{column.title}</th>")
-  var rows = List<Html>()
+  var rows: Html = ""
   for line in lines {
-    rows.push(bus_row(line, columns))
-    channel_indent = indent(line.above.size + 1)
-    for channel in line.channels { rows.push(channel_row(channel, channel_indent, columns)) }
+    add_bus_row(edit rows, line, columns)
+    steps = indent(line.above.size + 1)
+    for channel in line.channels { add_channel_row(edit rows, channel, steps, columns) }
   }
 
   """
@@ -37,11 +37,14 @@ pub fn of_lines(lines: [Line], show: Show) -> Html {
     """
 }
 
-fn bus_row(line: Line, columns: [Column]) -> Html {
-  """
-    <tr class="bus {line.status.name}"><th scope="row">{indent(line.above.size)}{direction.isolate(line.name)}{line.suffix()}</th>
-    {columns.map(column => bus_cell(column, line))}</tr>
-    """
+fn add_bus_row(edit rows: Html, line: Line, columns: [Column]) {
+  name = direction.isolate(line.name)
+  rows.add(
+    "<tr class=\"bus {line.status.name}\"><th scope=\"row\">{indent(line.above.size)}{name}{line.suffix()}</th>\n"
+  )
+
+  for column in columns { rows.add(bus_cell(column, line)) }
+  rows.add("</tr>")
 }
 
 fn bus_cell(column: Column, line: Line) -> Html {
@@ -56,11 +59,11 @@ fn bus_cell(column: Column, line: Line) -> Html {
   }
 }
 
-fn channel_row(channel: Channel, steps: Html, columns: [Column]) -> Html {
-  """
-    <tr class="channel"><th scope="row">{steps}{direction.isolate(channel.name)}</th>
-    {columns.map(column => channel_cell(column, channel))}</tr>
-    """
+fn add_channel_row(edit rows: Html, channel: Channel, steps: Html, columns: [Column]) {
+  name = direction.isolate(channel.name)
+  rows.add("<tr class=\"channel\"><th scope=\"row\">{steps}{name}</th>\n")
+  for column in columns { rows.add(channel_cell(column, channel)) }
+  rows.add("</tr>")
 }
 
 fn channel_cell(column: Column, channel: Channel) -> Html {
