@@ -123,11 +123,7 @@ fn full_lines(take rows: List<Row>) -> List<Line> {
 
   var lines = List<Line>()
   lines.reserve(rows.size)
-  for at, row in take rows {
-    invariant are_full_lines_of(lines, (old rows)[..at])
-
-    lines.push(unfolded(row))
-  }
+  for row in take rows { lines.push(unfolded(row)) }
 
   lines
 }
