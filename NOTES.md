@@ -34,7 +34,7 @@ These are the ones that neither SPEC.md nor README.md gives.
 - A name isn't blank, and has at most 80 characters, counting ignored ones. Buses and channels may share names.
 - A show has at most 4,000 channels and 1,000 buses, which are at most 16 deep, counting the master.
 - No two sets share a name, exactly as typed, and a set changes each channel or bus at most once. A change's `peak`, `fader` or `muted` can't be null, and a bus's change needs its `trim`.
-- A show that breaks one of those rules, in its rig or its sets, or has an unknown field, gets 400 and isn't saved. The reply has the field at fault, which is the later one for a repeat.
+- A show that breaks one of those rules, in its rig or its sets, or has an unknown field, gets 400 and isn't saved. If one field is at fault, the reply names it, and for a repeat that's the later one.
 - A show of over 2 MB gets 413, even a fetched one that's sent back, which has grown by its defaults.
 - A PUT or DELETE with any query parameter, even an empty one, gets 400 with the first as its field. A bare `?` isn't a parameter.
 - Of several mistakes in a write, the first of these is reported: its size, its query, a bad field or number, a name in its sets, and an unknown id. Sets are taken in order, each with its own name, then its channels, then its buses.
